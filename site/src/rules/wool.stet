@@ -1,0 +1,72 @@
+// All of the wolf's wool: what he still wears, and what has been pulled out onto the ground.
+import ./geometry { Vec, direction, distance }
+import ./suit { Side, Suit, original_stitches }
+
+// How much yarn one stitch makes when it's pulled straight.
+pub const stitch_length = 8.0
+
+// A sheep that leans on the yarn wears all of it that's this near, so it makes a gap that it fits.
+const strain_reach = 26.0
+
+// One stitch's worth of yarn on the ground. It's a fence until its wear reaches 1, and it snaps.
+pub data Stitch { from: Vec, to: Vec, wear: F64 = 0.0 }
+
+pub fn Stitch.is_snapped(self) -> Bool { @wear >= 1.0 }
+
+// The yarn that still joins the suit to the ground, where it has been laid as far as `end`.
+pub data Thread { side: Side, end: Vec }
+
+// Only this file can change these fields, so nothing else can lose a stitch or make one up.
+pub type Wool {
+  pub readonly suit: Suit,
+  pub readonly ground: List<Stitch>,
+  pub readonly thread: Thread?,
+}
+  claim @suit.total() + @ground.size == original_stitches
+
+pub fn Wool.new() -> Wool {
+  claim result.ground.is_empty() and result.thread is none
+
+  Wool { suit: Suit {}, ground: [], thread: none }
+}
+
+// A thorn catches one side. If a thread is already running, it now runs from that side.
+pub fn Wool.snag(edit self, side: Side, thorn: Vec) {
+  claim @suit == old @suit
+
+  caught = @suit.side_to_unravel(side) else return
+  @thread = Thread { side: caught, end: @thread?.end else thorn }
+}
+
+pub fn Wool.bite_thread(edit self) {
+  claim @suit == old @suit and @thread is none
+
+  @thread = none
+}
+
+// Lays yarn, a stitch at a time, until the thread reaches `place` or the suit has run out.
+pub fn Wool.pull_to(edit self, place: Vec) {
+  claim if old @thread is none { identical(self, old self) }
+  claim every side: Side { @suit.stitches(side) <= (old @suit).stitches(side) }
+
+  while @thread is some(thread) and distance(thread.end, place) >= stitch_length {
+    @lay_stitch(thread.end + direction(thread.end, place) * stitch_length)
+  }
+}
+
+fn Wool.lay_stitch(edit self, to: Vec) {
+  thread = @thread else return
+  side = @suit.side_to_unravel(thread.side) else return @bite_thread()
+  @suit.drop_stitch(side)
+  @ground.push(Stitch { from: thread.end, to })
+  @thread = @suit.side_to_unravel(side).map(next => Thread { side: next, end: to })
+}
+
+// Wears the yarn around `place`. Yarn that has snapped still lies on the ground, and still counts.
+pub fn Wool.strain(edit self, place: Vec, wear: F64) {
+  claim @suit == old @suit
+
+  for edit stitch in @ground {
+    if distance(stitch.from.mix(stitch.to, 0.5), place) < strain_reach { stitch.wear += wear }
+  }
+}

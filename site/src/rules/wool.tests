@@ -1,0 +1,63 @@
+import ./geometry { vec }
+
+fn snagged(side: Side) -> Wool {
+  var wool = Wool()
+  wool.snag(side, vec(0.0, 0.0))
+  wool
+}
+
+test "nothing unravels until a thorn catches it" {
+  var wool = Wool()
+  wool.pull_to(vec(500.0, 0.0))
+  expect wool.suit.total() == 200 and wool.ground.is_empty()
+}
+
+test "the side that's caught gives one stitch for each length of yarn" {
+  var wool = snagged(:left)
+  wool.pull_to(vec(83.0, 0.0))
+  expect wool.suit == Suit { left: 40 }
+  expect wool.ground.size == 10
+  expect wool.ground[9] == Stitch { from: vec(72.0, 0.0), to: vec(80.0, 0.0) }
+}
+
+test "a side looks woolly with 26 of its 50 stitches, and shows wolf with 25" {
+  expect Suit { rump: 26 }.is_woolly(:rump)
+  expect not Suit { rump: 25 }.is_woolly(:rump)
+}
+
+test "the run goes on from a bare side, and takes the hood last" {
+  var wool = snagged(:right)
+  wool.pull_to(vec(480.0, 0.0))
+  expect wool.suit == Suit { right: 0, rump: 40 }
+  wool.pull_to(vec(1280.0, 0.0))
+  expect wool.suit == Suit { face: 40, left: 0, right: 0, rump: 0 }
+  wool.pull_to(vec(5000.0, 0.0))
+  expect wool.suit.total() == 0 and wool.ground.size == 200 and wool.thread is none
+}
+
+test "a second thorn moves the thread to its side, and leaves no gap in the yarn" {
+  var wool = snagged(:face)
+  wool.pull_to(vec(16.0, 0.0))
+  wool.snag(:rump, vec(300.0, 300.0))
+  wool.pull_to(vec(40.0, 0.0))
+  expect wool.suit == Suit { face: 48, rump: 47 }
+  expect wool.ground[2].from == wool.ground[1].to
+}
+
+test "a bitten thread stops running" {
+  var wool = snagged(:rump)
+  wool.pull_to(vec(40.0, 0.0))
+  wool.bite_thread()
+  wool.pull_to(vec(400.0, 0.0))
+  expect wool.suit == Suit { rump: 45 }
+}
+
+test "yarn snaps only near the strain, and stays on the ground" {
+  var wool = snagged(:rump)
+  wool.pull_to(vec(400.0, 0.0))
+  wool.strain(vec(200.0, 0.0), 0.5)
+  expect not wool.ground.any(stitch => stitch.is_snapped())
+  wool.strain(vec(200.0, 0.0), 0.5)
+  expect wool.ground.count(stitch => stitch.is_snapped()) == 6
+  expect wool.ground.size == 50
+}
