@@ -9,3 +9,36 @@ pub fn distance(a: Vec, b: Vec) -> F64 { (b - a).length() }
 
 // This has a length of 1, or of 0 if the two points are the same.
 pub fn direction(from: Vec, to: Vec) -> Vec { (to - from).normalize_or_zero() }
+
+pub fn limited(vector: Vec, length: F64) -> Vec {
+  if vector.length() > length { vector.normalize_or_zero() * length } else { vector }
+}
+
+pub fn from_angle(radians: F64) -> Vec { vec(radians.cos(), radians.sin()) }
+
+pub fn angle_of(vector: Vec) -> F64 { vector.y.atan2(vector.x) }
+
+// All the ground within `radius` of a line. Walls, ponds, brambles and yarn all have this shape.
+pub data Capsule { from: Vec, to: Vec, radius: F64 }
+
+pub fn capsule(x1: F64, y1: F64, x2: F64, y2: F64, radius: F64) -> Capsule {
+  Capsule { from: vec(x1, y1), to: vec(x2, y2), radius }
+}
+
+pub fn circle(x: F64, y: F64, radius: F64) -> Capsule { capsule(x, y, x, y, radius) }
+
+// The point of the middle line that's nearest to `place`.
+pub fn Capsule.nearest(self, place: Vec) -> Vec {
+  line = @to - @from
+  if line.length_squared() == 0.0 { return @from }
+  @from + line * (line.dot(place - @from) / line.length_squared()).clamp(0.0, 1.0)
+}
+
+// How far `place` is from the edge, which is negative inside.
+pub fn Capsule.gap_to(self, place: Vec) -> F64 { distance(@nearest(place), place) - @radius }
+
+// The nearest place to `place` where a body of this radius doesn't overlap the capsule.
+pub fn Capsule.push_out(self, place: Vec, body_radius: F64) -> Vec {
+  overlap = body_radius - @gap_to(place)
+  if overlap > 0.0 { place + direction(@nearest(place), place) * overlap } else { place }
+}
