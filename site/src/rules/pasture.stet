@@ -1,8 +1,9 @@
 // One day's work in progress: a field, and everything that moves in it.
 import ./clock { tick_seconds, ticks_per_second }
 import ./field { Field, clear_of }
-import ./geometry { Capsule, distance }
-import ./sight { Pose }
+import ./geometry { Capsule, Vec, direction, distance, limited }
+import ./sheep { Sheep, amble }
+import ./sight { Mood, Pose, mood_at }
 import ./wolf { Steering, Wolf, wolf_radius }
 import ./wool { Wool }
 
@@ -12,17 +13,32 @@ pub const ticks_to_bite = ticks_per_second * 2 / 3
 // The share of his speed that he keeps while he pushes through brambles.
 const bramble_drag = 0.62
 
+// However hard a sheep is shoved, it moves no further than this in a tick.
+const longest_step = 3.5
+
+// How fast a ewe wears through yarn that she's pressing against, in shares of it a second.
+table wear_rate(mood: Mood) -> F64 {
+  :grazing   => 0.0
+  :following => 0.45
+  :fleeing   => 0.6
+}
+
 pub type Pasture {
   pub readonly field: Field,
   pub readonly wolf: Wolf,
   pub readonly wool: Wool,
+  pub readonly flock: List<Sheep>,
   pub readonly ticks: Int = 0,
   pub readonly biting_ticks_left: Int = 0,
   barriers: List<Capsule>,
 }
 
-pub fn Pasture.new(field: Field, start: Pose, take wool: Wool) -> Pasture {
-  Pasture { field, wolf: Wolf { pose: start }, wool, barriers: field.barriers() }
+pub fn Pasture.new(field: Field, start: Pose, take wool: Wool, take flock: List<Sheep>) -> Pasture {
+  Pasture { field, wolf: Wolf { pose: start }, wool, flock, barriers: field.barriers() }
+}
+
+pub fn Pasture.mood_of(self, sheep: Sheep) -> Mood {
+  mood_at(sheep.pose.place, @wolf.pose, @wool.suit)
 }
 
 pub fn Pasture.is_biting(self) -> Bool { @biting_ticks_left > 0 }
@@ -40,6 +56,8 @@ pub fn Pasture.tick(edit self, steering: Steering) {
     @biting_ticks_left -= 1
     if not @is_biting() { @wool.bite_thread() }
   }
+
+  for number in 0..@flock.size { @move_sheep(number) }
 }
 
 fn Pasture.move_wolf(edit self, steering: Steering) {
@@ -54,4 +72,38 @@ fn Pasture.move_wolf(edit self, steering: Steering) {
   // Thorns only catch a wolf who's on the move, so he can bite himself free among them.
   if thorn is some(place) and step > 0.2 { @wool.snag(@wolf.pose.side_toward(place), before) }
   @wool.pull_to(@wolf.pose.place)
+}
+
+fn Pasture.move_sheep(edit self, number: Int) {
+  var sheep = @flock[number]
+  mood = @mood_of(sheep)
+  sheep.steer(@wish_of(sheep, number))
+  if mood == :following { sheep.look_along(@wolf.pose.place - sheep.pose.place) }
+
+  (before, radius) = (sheep.pose.place, sheep.breed.radius)
+  wolf_body = Capsule { from: @wolf.pose.place, to: @wolf.pose.place, radius: wolf_radius }
+  free = wolf_body.push_out(before + sheep.velocity * tick_seconds, radius)
+  fenced = @wool.hold_back(free, radius)
+  if fenced != free {
+    @wool.strain(fenced, wear_rate(mood) * sheep.breed.weight * tick_seconds)
+  }
+
+  sheep.pose.place = clear_of(@barriers, before + limited(fenced - before, longest_step), radius)
+  @flock[number] = sheep
+}
+
+// The velocity that a sheep would choose, if nothing were in its way.
+fn Pasture.wish_of(self, sheep: Sheep, number: Int) -> Vec {
+  (place, mood) = (sheep.pose.place, @mood_of(sheep))
+  is_penned = @field.pen.holds(place)
+  own_way = if mood != :grazing {
+    sheep.urge(@wolf.pose, @wool.suit)
+  } else if is_penned and distance(place, @field.pen.trough()) > 70.0 {
+    direction(place, @field.pen.trough()) * 30.0
+  } else {
+    amble(number, F64(@ticks) * tick_seconds)
+  }
+
+  shyness = if is_penned or mood == :following { Vec.zero() } else { sheep.shy_from_boundary() }
+  own_way + sheep.jostle(@flock, mood) + shyness
 }

@@ -1,6 +1,7 @@
 import ./geometry { Vec, capsule, circle, vec }
 import ./pen { Pen }
-import ./suit { Suit }
+import ./sheep { Breed }
+import ./suit { Side, Suit }
 
 const east = vec(1.0, 0.0)
 const west = vec(-1.0, 0.0)
@@ -10,9 +11,9 @@ const open_field = Field {
 }
 
 // The wolf starts in the west, facing the gate.
-fn pasture_in(field: Field) -> Pasture {
-  Pasture(field, Pose { place: vec(100.0, 300.0), facing: east }, Wool())
-}
+const start = Pose { place: vec(100.0, 300.0), facing: east }
+
+fn pasture_in(field: Field) -> Pasture { Pasture(field, start, Wool(), []) }
 
 fn Pasture.walk(edit self, heading: Vec, seconds: F64, is_sidling: Bool = false) {
   for _ in 0..(seconds * 60.0).to_int_clamped() { @tick(Steering { heading, is_sidling }) }
@@ -94,4 +95,77 @@ test "with no thread, there's nothing to bite" {
   var pasture = pasture_in(open_field)
   pasture.start_biting()
   expect not pasture.is_biting()
+}
+
+fn sheep_at(x: F64, y: F64, breed: Breed = :ewe) -> Sheep {
+  Sheep { pose: Pose { place: vec(x, y), facing: east }, breed }
+}
+
+// Wool with one side pulled out, into a fence that runs south from `x` and `y` for 400 units.
+fn fence_from(side: Side, x: F64, y: F64) -> Wool {
+  var wool = Wool()
+  wool.snag(side, vec(x, y))
+  wool.pull_to(vec(x, y + 400.0))
+  wool.bite_thread()
+  wool
+}
+
+test "sheep trail after a woolly wolf, and one that's out of sight stays behind" {
+  flock = [sheep_at(100.0, 200.0), sheep_at(100.0, 520.0)]
+  var pasture = Pasture(open_field, start, Wool(), flock.list())
+  pasture.walk(east * 0.6, 4.0)
+  expect distance(pasture.flock[0].pose.place, pasture.wolf.pose.place) < 90.0
+  expect distance(pasture.flock[1].pose.place, vec(100.0, 520.0)) < 30.0
+}
+
+test "a sheep of any breed runs from the one bare side, and comes to the other three" (
+  bare: Side,
+  breed: Breed,
+) {
+  wolf = Pose { place: vec(400.0, 300.0), facing: east }
+  seats = [
+    (Side.face, 500.0, 300.0),
+    (Side.rump, 300.0, 300.0),
+    (Side.left, 400.0, 200.0),
+    (Side.right, 400.0, 400.0),
+  ]
+  flock = seats.map(((_, x, y)) => sheep_at(x, y, breed: breed))
+  var pasture = Pasture(open_field, wolf, fence_from(bare, 30.0, 100.0), flock)
+  pasture.walk(Vec.zero(), 1.0)
+  for i, seat in seats {
+    gap = distance(pasture.flock[i].pose.place, wolf.place)
+    expect if seat.0 == bare { gap > 150.0 } else { gap < 70.0 }
+  }
+}
+
+test "turning around sends a follower running" {
+  wolf = Pose { place: vec(400.0, 300.0), facing: east }
+  var pasture = Pasture(open_field, wolf, fence_from(:rump, 30.0, 100.0), [sheep_at(520.0, 300.0)])
+  pasture.walk(Vec.zero(), 2.0)
+  expect pasture.flock[0].pose.place.x < 460.0
+  pasture.walk(west * 0.01, 2.0)
+  expect pasture.flock[0].pose.place.x > 550.0
+}
+
+// How long a sheep that's driven straight at a yarn fence takes to get through it.
+fn seconds_to_break_through(breed: Breed) -> F64 {
+  flock = [sheep_at(180.0, 300.0, breed: breed)]
+  var pasture = Pasture(open_field, start, fence_from(:face, 200.0, 100.0), flock.list())
+  while pasture.flock[0].pose.place.x < 200.0 and pasture.ticks < 600 { pasture.tick(Steering {}) }
+  expect pasture.wool.ground.any(stitch => stitch.is_snapped())
+  F64(pasture.ticks) / 60.0
+}
+
+test "yarn holds a frightened ewe for a moment, a lamb for longer, and a ram hardly at all" {
+  expect 1.6 < seconds_to_break_through(:ewe) < 2.2
+  expect 4.0 < seconds_to_break_through(:lamb) < 4.8
+  expect 0.4 < seconds_to_break_through(:ram) < 0.8
+}
+
+test "a grazing sheep never crosses the yarn or wears it" {
+  flock = List.filled_by(6, i => sheep_at(486.0, 200.0 + 40.0 * F64(i), breed: :ram))
+  var pasture = Pasture(open_field, start, fence_from(:rump, 500.0, 100.0), flock)
+  pasture.walk(Vec.zero(), 30.0)
+  expect pasture.flock.all(sheep => sheep.pose.place.x < 500.0)
+  expect pasture.wool.ground.all(stitch => stitch.wear == 0.0)
 }

@@ -1,5 +1,5 @@
 // All of the wolf's wool: what he still wears, and what has been pulled out onto the ground.
-import ./geometry { Vec, direction, distance }
+import ./geometry { Capsule, Vec, direction, distance }
 import ./suit { Side, Suit, original_stitches }
 
 // How much yarn one stitch makes when it's pulled straight.
@@ -60,6 +60,19 @@ fn Wool.lay_stitch(edit self, to: Vec) {
   @suit.drop_stitch(side)
   @ground.push(Stitch { from: thread.end, to })
   @thread = @suit.side_to_unravel(side).map(next => Thread { side: next, end: to })
+}
+
+// Where the yarn leaves a sheep that tries to stand at `place`.
+pub fn Wool.hold_back(self, place: Vec, radius: F64) -> Vec {
+  var held = place
+  for stitch in @ground {
+    is_near = (stitch.to - held).length_squared() < (radius + stitch_length).powi(2)
+    if is_near and not stitch.is_snapped() {
+      held = Capsule { from: stitch.from, to: stitch.to, radius: 0.0 }.push_out(held, radius)
+    }
+  }
+
+  held
 }
 
 // Wears the yarn around `place`. Yarn that has snapped still lies on the ground, and still counts.

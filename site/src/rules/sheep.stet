@@ -1,0 +1,72 @@
+// How a sheep makes up its mind where to go. Speeds are in units a second.
+import ./clock { tick_seconds }
+import ./field { boundary, height, width }
+import ./geometry { Vec, direction, distance, from_angle, limited, vec }
+import ./sight { Mood, Pose, mood_at, reaction, sight_range }
+import ./suit { Suit }
+
+// Every breed follows wool and flees wolf. They differ in how fast, and in how hard they are on
+// yarn.
+pub table Breed | radius: F64 | following_speed: F64 | fleeing_speed: F64 | weight: F64 {
+  ewe           | 13.0        | 104.0                | 128.0              | 1.0
+  lamb          | 10.0        | 128.0                | 160.0              | 0.4
+  ram           | 15.0        | 58.0                 | 132.0              | 4.0
+}
+
+// A follower stops this far from the wolf.
+const polite_distance = 46.0
+const ambling_speed = 13.0
+const wall_shyness_range = 62.0
+
+pub data Sheep { pose: Pose, breed: Breed = :ewe, velocity: Vec = Vec.zero() }
+
+// The velocity that the sight of the wolf gives it, which is none if it can't see him.
+pub fn Sheep.urge(self, wolf: Pose, suit: Suit) -> Vec {
+  gap = distance(@pose.place, wolf.place)
+  speed = match mood_at(@pose.place, wolf, suit) {
+    :following => @breed.following_speed * ((gap - polite_distance) / 30.0).clamp(0.0, 1.0)
+    :fleeing => @breed.fleeing_speed * (1.35 - gap / sight_range).clamp(0.0, 1.0)
+    :grazing => 0.0
+  }
+
+  reaction(@pose.place, wolf, suit).normalize_or_zero() * speed
+}
+
+// A grazing sheep ambles a few steps now and then. Each one's number gives it its own habits.
+pub fn amble(number: Int, seconds: F64) -> Vec {
+  phase = seconds * 0.23 + F64(number) * 0.37
+  if phase - phase.floor() > 0.4 { return Vec.zero() }
+  from_angle(phase.floor() * 2.4 + F64(number) * 1.9) * ambling_speed
+}
+
+// Sheep don't like to be pressed together. One that's running also leans toward the others.
+pub fn Sheep.jostle(self, flock: [Sheep], mood: Mood) -> Vec {
+  var apart = Vec.zero(), together = Vec.zero()
+  for other in flock {
+    away = direction(other.pose.place, @pose.place)
+    gap = distance(other.pose.place, @pose.place) - @breed.radius - other.breed.radius
+    if gap < 6.0 { apart += away * (6.0 - gap) * 11.0 }
+    if mood == :fleeing and 14.0 < gap < 130.0 { together -= away * 9.0 }
+  }
+
+  apart + limited(together, 24.0)
+}
+
+// It keeps off the boundary wall when it can, which leaves a wolf room to get behind it.
+pub fn Sheep.shy_from_boundary(self) -> Vec {
+  (x, y) = (@pose.place.x, @pose.place.y)
+  vec(shyness(x) - shyness(width - x), shyness(y) - shyness(height - y))
+}
+
+fn shyness(from_edge: F64) -> F64 { max(0.0, boundary + wall_shyness_range - from_edge) * 1.1 }
+
+// Eases toward the velocity that it wants, and turns to face the way that it's going.
+pub fn Sheep.steer(edit self, wanted: Vec) {
+  @velocity = @velocity.mix(limited(wanted, @breed.fleeing_speed), 7.0 * tick_seconds)
+  if @velocity.length() > 8.0 { @look_along(@velocity) }
+}
+
+pub fn Sheep.look_along(edit self, way: Vec) {
+  angle = @pose.facing.cross(way).atan2(@pose.facing.dot(way))
+  @pose.facing = @pose.facing.rotate(from_angle(angle * 0.14)).normalize_or_zero()
+}
