@@ -2,6 +2,7 @@
 import ./clock { tick_seconds, ticks_per_second }
 import ./field { Field, clear_of }
 import ./geometry { Capsule, Vec, direction, distance, limited }
+import ./outcome { Outcome }
 import ./sheep { Sheep, amble }
 import ./sight { Mood, Pose, mood_at }
 import ./wolf { Steering, Wolf, wolf_radius }
@@ -9,6 +10,11 @@ import ./wool { Wool }
 
 // He has to stand still for this long to chew through a thread.
 pub const ticks_to_bite = ticks_per_second * 2 / 3
+
+pub const daylight_ticks = 180 * ticks_per_second
+
+// The gate swings shut once the whole flock has stayed inside it for this long.
+pub const ticks_to_shut_gate = ticks_per_second * 3 / 2
 
 // The share of his speed that he keeps while he pushes through brambles.
 const bramble_drag = 0.62
@@ -30,8 +36,13 @@ pub type Pasture {
   pub readonly flock: List<Sheep>,
   pub readonly ticks: Int = 0,
   pub readonly biting_ticks_left: Int = 0,
+  pub readonly ticks_all_in: Int = 0,
   barriers: List<Capsule>,
 }
+  // The gate never starts to shut, or stays shut, with a sheep outside it.
+  claim if @ticks_all_in > 0 {
+    every sheep in @flock { @field.pen.holds(sheep.pose.place) }
+  }
 
 pub fn Pasture.new(field: Field, start: Pose, take wool: Wool, take flock: List<Sheep>) -> Pasture {
   Pasture { field, wolf: Wolf { pose: start }, wool, flock, barriers: field.barriers() }
@@ -39,6 +50,31 @@ pub fn Pasture.new(field: Field, start: Pose, take wool: Wool, take flock: List<
 
 pub fn Pasture.mood_of(self, sheep: Sheep) -> Mood {
   mood_at(sheep.pose.place, @wolf.pose, @wool.suit)
+}
+
+// Nothing remembers that a sheep was once in the pen. It's counted from where it stands now.
+pub fn Pasture.head_count(self) -> Size {
+  claim result == @flock.size - @flock.count(sheep => not @field.pen.holds(sheep.pose.place))
+
+  @flock.count(sheep => @field.pen.holds(sheep.pose.place))
+}
+
+pub fn Pasture.is_gate_shut(self) -> Bool {
+  claim if result { @head_count() == @flock.size }
+
+  @ticks_all_in >= ticks_to_shut_gate
+}
+
+pub fn Pasture.is_over(self) -> Bool { @is_gate_shut() or @ticks >= daylight_ticks }
+
+pub fn Pasture.seconds(self) -> Size { Size(@ticks / ticks_per_second) }
+
+pub fn Pasture.outcome(self) -> Outcome {
+  claim result.penned == @flock.count(sheep => @field.pen.holds(sheep.pose.place))
+  claim result.flock_size == @flock.size and result.suit == @wool.suit
+  claim result.stitches_lost() == @wool.ground.size
+
+  Outcome { penned: @head_count(), flock_size: @flock.size, suit: @wool.suit, seconds: @seconds() }
 }
 
 pub fn Pasture.is_biting(self) -> Bool { @biting_ticks_left > 0 }
@@ -50,6 +86,12 @@ pub fn Pasture.start_biting(edit self) {
 }
 
 pub fn Pasture.tick(edit self, steering: Steering) {
+  // Whatever else he is, he's an honest shepherd, and no sheep goes missing.
+  claim @flock.size == old @flock.size
+  claim if old @is_over() { identical(self, old self) }
+
+  if @is_over() { return }
+  ticks_all_in = replace(edit @ticks_all_in, 0)
   @ticks += 1
   @move_wolf(if @is_biting() { Steering {} } else { steering })
   if @is_biting() {
@@ -58,6 +100,7 @@ pub fn Pasture.tick(edit self, steering: Steering) {
   }
 
   for number in 0..@flock.size { @move_sheep(number) }
+  if @head_count() == @flock.size { @ticks_all_in = ticks_all_in + 1 }
 }
 
 fn Pasture.move_wolf(edit self, steering: Steering) {
@@ -75,6 +118,8 @@ fn Pasture.move_wolf(edit self, steering: Steering) {
 }
 
 fn Pasture.move_sheep(edit self, number: Int) {
+  proved require @ticks_all_in == 0
+
   var sheep = @flock[number]
   mood = @mood_of(sheep)
   sheep.steer(@wish_of(sheep, number))

@@ -13,7 +13,8 @@ const open_field = Field {
 // The wolf starts in the west, facing the gate.
 const start = Pose { place: vec(100.0, 300.0), facing: east }
 
-fn pasture_in(field: Field) -> Pasture { Pasture(field, start, Wool(), []) }
+// One sheep grazes far off, so that the day goes on.
+fn pasture_in(field: Field) -> Pasture { Pasture(field, start, Wool(), [sheep_at(850.0, 520.0)]) }
 
 fn Pasture.walk(edit self, heading: Vec, seconds: F64, is_sidling: Bool = false) {
   for _ in 0..(seconds * 60.0).to_int_clamped() { @tick(Steering { heading, is_sidling }) }
@@ -168,4 +169,39 @@ test "a grazing sheep never crosses the yarn or wears it" {
   pasture.walk(Vec.zero(), 30.0)
   expect pasture.flock.all(sheep => sheep.pose.place.x < 500.0)
   expect pasture.wool.ground.all(stitch => stitch.wear == 0.0)
+}
+
+test "a sheep that follows him out of the pen stops counting" {
+  wolf = Pose { place: vec(820.0, 300.0), facing: west }
+  var pasture = Pasture(open_field, wolf, Wool(), [sheep_at(640.0, 300.0), sheep_at(80.0, 80.0)])
+  expect pasture.head_count() == 0
+  pasture.walk(Vec.zero(), 3.0)
+  expect pasture.head_count() == 1
+  pasture.walk(vec(-1.0, 0.1) * 0.6, 5.0)
+  expect pasture.head_count() == 0 and pasture.outcome().penned == 0
+}
+
+test "the gate shuts a second and a half after the last sheep is in, and then nothing moves" {
+  var pasture = Pasture(open_field, start, Wool(), [sheep_at(800.0, 300.0)])
+  for _ in 0..89 { pasture.tick(Steering {}) }
+  expect not pasture.is_over()
+  pasture.walk(east, 5.0)
+  expect pasture.is_gate_shut() and pasture.ticks == 90
+  expect pasture.outcome() == Outcome { penned: 1, flock_size: 1, suit: Suit {}, seconds: 1 }
+}
+
+test "the gate swings open again if a sheep slips out before it has shut" {
+  wolf = Pose { place: vec(560.0, 300.0), facing: east }
+  var pasture = Pasture(open_field, wolf, Wool(), [sheep_at(730.0, 300.0)])
+  pasture.walk(Vec.zero(), 0.2)
+  expect pasture.ticks_all_in == 12
+  pasture.walk(Vec.zero(), 2.0)
+  expect pasture.ticks_all_in == 0 and not pasture.is_over()
+}
+
+test "the sun sets after three minutes" {
+  var pasture = pasture_in(open_field)
+  pasture.walk(Vec.zero(), 200.0)
+  expect pasture.is_over() and not pasture.is_gate_shut()
+  expect pasture.outcome() == Outcome { penned: 0, flock_size: 1, suit: Suit {}, seconds: 180 }
 }
