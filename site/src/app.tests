@@ -1,11 +1,55 @@
-import test_tabs { css, open_tab }
+import test_tabs { css, wait }
+import ./helpers { color_of, hold, is_solid_at, open_game, point_at, send_wolf, start_monday }
 
 with test_tabs
 
 test "the field is green, and its pen is strewn with straw" {
-  tab = open_tab("/")
-  scale = tab.bounding_box(css(".scenery")).width / 960.0
-  grass = tab.color_at(css(".scenery"), 600.0 * scale, 300.0 * scale)
-  straw = tab.color_at(css(".scenery"), 760.0 * scale, 300.0 * scale)
+  tab = open_game()
+  (grass, straw) =
+    (color_of(tab, ".scenery", 600.0, 300.0), color_of(tab, ".scenery", 760.0, 300.0))
   expect grass.g > grass.r and straw.r > straw.g
+}
+
+test "he trots while a key is held, but not before work has started" {
+  tab = open_game()
+  hold(tab, "down", 1s)
+  expect is_solid_at(tab, 90.0, 300.0)
+  tab.click("Start work")
+  wait(200ms)
+  hold(tab, "w", 1s)
+  wait(1s)
+  expect is_solid_at(tab, 95.0, 170.0) and not is_solid_at(tab, 90.0, 300.0)
+}
+
+test "a click sends him to a place, and moving the pointer afterward doesn't" {
+  tab = start_monday()
+  send_wolf(tab, 100.0, 100.0, 200ms)
+  point_at(tab, 600.0, 300.0)
+  wait(3s)
+  expect is_solid_at(tab, 100.0, 108.0)
+}
+
+test "he follows a drag, and stops if the touch is interrupted" {
+  tab = start_monday()
+  wait(200ms)
+  tab.finger_down(css("#field"), 100.0, 500.0)
+  tab.finger_move(css("#field"), 100.0, 40.0)
+  wait(1s)
+  tab.cancel_touch()
+  wait(2s)
+  expect is_solid_at(tab, 95.0, 170.0)
+}
+
+test "the ground is dark on the side that shows wolf, and the dark turns with him" {
+  tab = start_monday()
+
+  // Through the bramble in the south-west corner, and then east with the thread running.
+  send_wolf(tab, 130.0, 545.0, 3s)
+  send_wolf(tab, 250.0, 545.0, 1400ms)
+  send_wolf(tab, 250.0, 300.0, 3s)
+  expect color_of(tab, ".action", 215.0, 450.0).r < 120
+  expect color_of(tab, ".action", 215.0, 150.0).r > 240
+  send_wolf(tab, 250.0, 350.0, 1s)
+  expect color_of(tab, ".action", 215.0, 190.0).r < 120
+  expect color_of(tab, ".action", 200.0, 490.0).r > 240
 }

@@ -1,7 +1,75 @@
-// The day that's being played.
+// The day that's being played, and the loop that plays it.
+import ./controls
+import ./rules/clock { tick_seconds }
 import ./rules/week { Day }
 
+// After a longer gap between frames than this, the game slows down and doesn't jump ahead.
+const longest_frame_seconds = 0.2
+
+pub type Phase = briefing | playing | paused | counted
+
 pub var day = Day.monday
+pub var phase = Phase.briefing
 pub var pasture = Day.monday.job().begin()
 
 pub live job = @day.job()
+
+pub fn open_day(chosen: Day) {
+  @day = chosen
+  @pasture = chosen.job().begin()
+  @phase = :briefing
+  controls.reset()
+}
+
+pub fn play() {
+  if @phase is :briefing | :paused {
+    @phase = :playing
+    Window.focus("field")
+  }
+}
+
+pub fn start_over() {
+  open_day(@day)
+  play()
+}
+
+pub fn pause() {
+  if @phase == :playing { @phase = :paused }
+  controls.let_go()
+}
+
+pub fn bite() {
+  if @phase == :playing { @pasture.start_biting() }
+}
+
+pub fn count_heads() {
+  if @phase is :playing | :paused { @phase = :counted }
+}
+
+task run_day {
+  run while @phase == :playing
+
+  var last_frame = await Window.next_frame()
+  var seconds_owed = 0.0
+  while not @pasture.is_over() {
+    now = await Window.next_frame()
+    seconds_owed += min((now - last_frame) / 1000.0, longest_frame_seconds)
+    last_frame = now
+
+    // Rounding to the nearest tick keeps a 60 Hz screen from getting two in one frame and none in
+    // the next.
+    while seconds_owed > tick_seconds / 2.0 {
+      @pasture.tick(controls.steering(@pasture.wolf.pose.place))
+      seconds_owed -= tick_seconds
+    }
+  }
+
+  count_heads()
+}
+
+task pause_when_away {
+  loop {
+    await Window.wait_for(["blur", "visibilitychange"])
+    pause()
+  }
+}

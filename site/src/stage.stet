@@ -3,7 +3,10 @@ import browser
 import ./art/action { paint_action }
 import ./art/brush { Brush }
 import ./art/scenery { paint_scenery }
+import ./controls
 import ./game
+import ./rules/field { width }
+import ./rules/geometry { Vec, vec }
 
 // How many of a canvas's pixels there are to each of the field's units.
 const sharpness = 2
@@ -26,10 +29,21 @@ fn paint_each_frame(canvas: HTMLCanvasElement) {
   }
 }
 
+fn place_of(event: PointerEvent) -> Vec { vec(event.x, event.y) * (width / event.width) }
+
 pub view Stage() {
-  <div class="canvases" key={game.day.name}>
+  <div
+    id="field"
+    class="canvases"
+    tabindex="-1"
+    on.pointerdown={if event.button == 0 { controls.press_pointer(event.id, place_of(event)) }}
+    on.pointermove={controls.move_pointer(event.id, place_of(event))}
+    on.pointerup={controls.release_pointer(event.id)}
+    on.pointercancel={controls.forget_pointer()}
+  >
     <canvas
       class="scenery"
+      key={game.day.name}
       width="1920"
       height="1200"
       aria-hidden="true"

@@ -1,15 +1,137 @@
 // Everything in a field that moves, which is painted afresh for each frame.
 import browser
+import math { pi, tau }
 import ../rules/clock { tick_seconds }
 import ../rules/field { height, width }
-import ../rules/pasture { Pasture }
-import ./animals { paint_sheep, paint_wolf }
-import ./brush { Brush }
+import ../rules/geometry { Vec, angle_of, from_angle, vec }
+import ../rules/pasture { Pasture, ticks_to_shut_gate }
+import ../rules/pen { Pen, gate_width }
+import ../rules/sight { Mood, Pose, sight_range }
+import ../rules/suit { Side, Suit }
+import ../rules/wool { Stitch, Wool }
+import ./animals { paint_sheep, paint_wolf, wool_shade }
+import ./brush {
+  Brush, berry, cream, curve, dot, ink, line, outline, placed, running_stitch, shadow, shape,
+}
 
 pub fn paint_action(brush: Brush, pasture: Pasture) {
   seconds = F64(pasture.ticks) * tick_seconds
   brush.clear_rect(0, 0, width, height)
+  for side in Side.all {
+    paint_quarter(brush, pasture.wolf.pose, pasture.wool.suit, side)
+  }
+
+  paint_yarn(brush, pasture.wool, pasture.wolf.pose.place)
+  paint_gate(brush, pasture.field.pen, F64(pasture.ticks_all_in) / F64(ticks_to_shut_gate))
   for sheep in pasture.flock { paint_sheep(brush, sheep, seconds) }
   head_shake = if pasture.is_biting() { (seconds * 38.0).sin() * 0.14 } else { 0.0 }
   paint_wolf(brush, pasture.wolf, pasture.wool.suit, head_shake)
+  for sheep in pasture.flock { paint_mood(brush, sheep.pose.place, pasture.mood_of(sheep)) }
+}
+
+table quarter_turns(side: Side) -> F64 {
+  :face  => 0.0
+  :right => 1.0
+  :rump  => 2.0
+  :left  => 3.0
+}
+
+// The ground from which one side can be seen. It's pale if that side is woolly, and otherwise it's
+// dark and edged with teeth.
+fn paint_quarter(brush: Brush, wolf: Pose, suit: Suit, side: Side) {
+  is_woolly = suit.is_woolly(side)
+  placed(brush, wolf.place, angle_of(wolf.facing) + quarter_turns(side) * tau / 4.0, 1.0, () => {
+    brush.begin_path()
+    brush.move_to(0, 0)
+    brush.arc(0, 0, sight_range, -tau / 8.0, tau / 8.0)
+    brush.close_path()
+    brush.fill_style = if is_woolly { "rgb(255 250 225 / 0.19)" } else { "rgb(96 14 48 / 0.36)" }
+    brush.fill()
+    if is_woolly {
+      running_stitch(brush, "rgb(255 250 225 / 0.5)", 1.5)
+    } else {
+      paint_teeth(brush)
+    }
+  })
+}
+
+fn paint_teeth(brush: Brush) {
+  brush.begin_path()
+  for i in 0..=36 {
+    tip = from_angle((F64(i) / 36.0 - 0.5) * tau / 4.0) * (sight_range - F64(i % 2) * 10.0)
+    brush.line_to(tip.x, tip.y)
+  }
+
+  brush.arc(0, 0, sight_range, tau / 8.0, -tau / 8.0, counterclockwise: true)
+  brush.fill_style = "rgb(226 74 58 / 0.85)"
+  brush.fill()
+}
+
+fn paint_yarn(brush: Brush, wool: Wool, wolf_place: Vec) {
+  brush.begin_path()
+  for i, stitch in wool.ground {
+    if not stitch.is_snapped() { trace_kink(brush, stitch, i) }
+  }
+
+  if wool.thread is some(thread) {
+    brush.move_to(thread.end.x, thread.end.y)
+    brush.line_to(wolf_place.x, wolf_place.y)
+  }
+
+  outline(brush, "rgb(40 44 24 / 0.5)", 5.6)
+  outline(brush, cream, 3.2)
+  for i, stitch in wool.ground {
+    if stitch.wear > 0.0 { paint_wear(brush, stitch, i) }
+  }
+}
+
+// Yarn that has been knitted keeps its kinks.
+fn trace_kink(brush: Brush, stitch: Stitch, number: Int) {
+  sideways = (stitch.to - stitch.from).perpendicular() * if number % 2 == 0 { 0.5 } else { -0.5 }
+  bend = stitch.from.mix(stitch.to, 0.5) + sideways
+  brush.move_to(stitch.from.x, stitch.from.y)
+  brush.quadratic_curve_to(bend.x, bend.y, stitch.to.x, stitch.to.y)
+}
+
+// Yarn reddens as it's strained, and lies in little curls once it has snapped.
+fn paint_wear(brush: Brush, stitch: Stitch, number: Int) {
+  brush.begin_path()
+  if stitch.is_snapped() {
+    curl = stitch.to + from_angle(F64(number) * 2.4) * 7.0
+    brush.arc(curl.x, curl.y, 2.8, F64(number), F64(number) + 4.2)
+    outline(brush, wool_shade, 1.6)
+  } else {
+    trace_kink(brush, stitch, number)
+    outline(brush, "rgb(226 74 58 / {stitch.wear})", 3.2)
+  }
+}
+
+// The two leaves lie folded back along the rails, and swing outward to meet in the middle.
+fn paint_gate(brush: Brush, pen: Pen, share_shut: F64) {
+  swing = pi * (0.93 - 0.93 * share_shut * share_shut)
+  (first_post, second_post) = pen.gateposts()
+  for post in [first_post, second_post] {
+    across = pen.gateway() - post
+    tip = post + across * swing.cos() + pen.outward() * gate_width / 2.0 * swing.sin()
+    line(brush, shadow, post + 2.0, tip + 2.0, 6.0)
+    line(brush, berry, post, tip, 5.5)
+    running_stitch(brush, cream, 1.3)
+    dot(brush, berry, post, 7.5)
+    dot(brush, cream, post, 3.0)
+  }
+}
+
+fn paint_mood(brush: Brush, place: Vec, mood: Mood) {
+  if mood == :grazing { return }
+  placed(brush, place, 0.0, 1.0, () => {
+    brush.translate(0, -23)
+    if mood == :following {
+      heart = "M0 5C-9 -1 -4 -8 0 -3C4 -8 9 -1 0 5Z"
+      curve(brush, "#ffffff", 2.6, heart)
+      shape(brush, "#e8648a", heart)
+    } else {
+      dot(brush, "#ffd23f", vec(0.0, -1.0), 7.5)
+      curve(brush, ink, 2.4, "M0 -5.5V-1M0 3v0.1")
+    }
+  })
 }

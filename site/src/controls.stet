@@ -1,0 +1,86 @@
+// The keys that are held and the place that was pointed at, and how they steer the wolf.
+import ./rules/geometry { Vec, distance, vec }
+import ./rules/wolf { Steering }
+
+// He stops this near to where he was sent, so that he doesn't overshoot and spin round.
+const near_enough = 12.0
+
+var held_keys = Set<Text>()
+var destination: Vec? = none
+var dragging_pointer: Int? = none
+var is_facing_locked = false
+
+pub live is_sidling =
+  @is_facing_locked or @held_keys.has("ShiftLeft") or @held_keys.has("ShiftRight")
+
+// Keys go by their place on the keyboard, so that W, A, S and D work in any layout.
+fn way_of(code: Str) -> Vec? {
+  match code {
+    "ArrowUp" | "KeyW" => vec(0.0, -1.0)
+    "ArrowLeft" | "KeyA" => vec(-1.0, 0.0)
+    "ArrowDown" | "KeyS" => vec(0.0, 1.0)
+    "ArrowRight" | "KeyD" => vec(1.0, 0.0)
+    else => none
+  }
+}
+
+pub fn press_key(event: KeyEvent) {
+  if event.ctrl or event.meta or event.alt { return }
+  @held_keys.add(event.code)
+  if way_of(event.code) is not none {
+    event.prevent_default()
+    @destination = none
+  }
+}
+
+pub fn release_key(event: KeyEvent) { @held_keys.swap_remove(event.code) }
+
+pub fn toggle_facing_lock() { @is_facing_locked = not @is_facing_locked }
+
+pub fn press_pointer(id: Int, place: Vec) {
+  @dragging_pointer = id
+  @destination = place
+}
+
+pub fn move_pointer(id: Int, place: Vec) {
+  if @dragging_pointer == id { @destination = place }
+}
+
+// He carries on to the last place that was pointed at, so a tap is enough to send him there.
+pub fn release_pointer(id: Int) {
+  if @dragging_pointer == id { @dragging_pointer = none }
+}
+
+pub fn forget_pointer() {
+  @dragging_pointer = none
+  @destination = none
+}
+
+// A key that's let go in a dialog or another window is never reported.
+pub fn let_go() {
+  @held_keys = Set<Text>()
+  forget_pointer()
+}
+
+pub fn reset() {
+  let_go()
+  @is_facing_locked = false
+}
+
+pub fn steering(wolf_place: Vec) -> Steering {
+  Steering { heading: heading_from(wolf_place), is_sidling: @is_sidling }
+}
+
+fn heading_from(wolf_place: Vec) -> Vec {
+  if @destination is some(place) {
+    return if distance(wolf_place, place) < near_enough {
+      Vec.zero()
+    } else {
+      (place - wolf_place) / 40.0
+    }
+  }
+
+  var heading = Vec.zero()
+  for code in @held_keys { heading += (way_of(code) else Vec.zero()) }
+  heading
+}

@@ -1,0 +1,43 @@
+// Steps and questions that the page's tests share. Places are in the field's units.
+import test_tabs { BrowserTab, TestColor, css, open_tab, wait }
+
+// The game plays the same at any frame rate, and a low one makes the tests quick.
+pub fn open_game() -> BrowserTab {
+  tab = open_tab("/")
+  tab.set_frame_rate(5)
+  tab
+}
+
+pub fn start_monday() -> BrowserTab {
+  tab = open_game()
+  tab.click("Start work")
+  tab
+}
+
+fn scale(tab: BrowserTab) -> F64 { tab.bounding_box(css("#field")).width / 960.0 }
+
+pub fn point_at(tab: BrowserTab, x: F64, y: F64) {
+  tab.point_at(css("#field"), x * scale(tab), y * scale(tab))
+}
+
+pub fn send_wolf(tab: BrowserTab, x: F64, y: F64, time: Duration) {
+  point_at(tab, x, y)
+  tab.pointer_down()
+  tab.pointer_up()
+  wait(time)
+}
+
+pub fn hold(tab: BrowserTab, key: Str, time: Duration) {
+  tab.key_down(key)
+  wait(time)
+  tab.key_up(key)
+}
+
+pub fn color_of(tab: BrowserTab, layer: Str, x: F64, y: F64) -> TestColor {
+  tab.color_at(css(layer), x * scale(tab), y * scale(tab))
+}
+
+// Only the animals and the yarn are painted solid.
+pub fn is_solid_at(tab: BrowserTab, x: F64, y: F64) -> Bool {
+  color_of(tab, ".action", x, y).a == 255
+}
