@@ -113,7 +113,10 @@ fn Pasture.move_wolf(edit self, steering: Steering) {
   @wolf.distance_walked += step
 
   // Thorns only catch a wolf who's on the move, so he can bite himself free among them.
-  if thorn is some(place) and step > 0.2 { @wool.snag(@wolf.pose.side_toward(place), before) }
+  if thorn is some(place) and step > 0.2 {
+    @wool.snag(@wolf.pose.side_toward(place), before + direction(before, place) * wolf_radius)
+  }
+
   @wool.pull_to(@wolf.pose.place)
 }
 

@@ -64,7 +64,7 @@ test "a bramble catches the side that brushes it, and pulls it out behind him" {
   pasture = brushing_past()
   laid = pasture.wool.ground
   expect pasture.wool.suit == Suit { left: 50 - laid.size }
-  expect laid.size > 15 and laid[0].from.x < 160.0
+  expect laid.size > 15 and circle(160.0, 255.0, 30.0).gap_to(laid[0].from) <= 0.0
   expect distance(laid[laid.size - 1].to, pasture.wolf.pose.place) < 8.0
 }
 
@@ -72,7 +72,9 @@ test "straight through a hedge, it has his hood on the way in and his rump on th
   hedge = capsule(200.0, 0.0, 200.0, 600.0, 25.0)
   var pasture = pasture_in(Field { ..open_field, brambles: [hedge] })
   pasture.walk(east, 3.0)
-  expect pasture.wool.suit.face == 45
+
+  // Two stitches reach from the thorn to him, and four more from there to the hedge's middle.
+  expect pasture.wool.suit.face == 44
   expect pasture.wool.suit.is_woolly(:left) and not pasture.wool.suit.is_woolly(:rump)
 }
 

@@ -14,7 +14,7 @@ pub table Breed | radius: F64 | following_speed: F64 | fleeing_speed: F64 | weig
 }
 
 // A follower stops this far from the wolf.
-const polite_distance = 46.0
+const polite_distance = 52.0
 const ambling_speed = 13.0
 const wall_shyness_range = 62.0
 
