@@ -50,13 +50,28 @@ pub fn Wool.pull_to(edit self, place: Vec) {
   claim every side: Side { @suit.stitches(side) <= (old @suit).stitches(side) }
 
   while @thread is some(thread) and distance(thread.end, place) >= stitch_length {
-    @lay_stitch(thread.end + direction(thread.end, place) * stitch_length)
+    @lay_stitch_toward(place)
   }
 }
 
-fn Wool.lay_stitch(edit self, to: Vec) {
+// Lays one side's yarn along a path, as far as it goes.
+pub fn Wool.unravel_along(edit self, side: Side, path: [Vec]) {
+  for place in path {
+    if @suit.stitches(side) > 0 { @snag(side, place) }
+    while @thread is some(thread)
+        and thread.side == side
+        and distance(thread.end, place) >= stitch_length {
+      @lay_stitch_toward(place)
+    }
+  }
+
+  @bite_thread()
+}
+
+fn Wool.lay_stitch_toward(edit self, place: Vec) {
   thread = @thread else return
   side = @suit.side_to_unravel(thread.side) else return @bite_thread()
+  to = thread.end + direction(thread.end, place) * stitch_length
   @suit.drop_stitch(side)
   @ground.push(Stitch { from: thread.end, to })
   @thread = @suit.side_to_unravel(side).map(next => Thread { side: next, end: to })
