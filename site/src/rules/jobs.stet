@@ -22,7 +22,7 @@ pub fn home_meadow() -> Job {
     title: "Home Meadow",
     note: "Welcome! We've never had a sheep apply before. Just walk the girls into the pen, and mind your coat on the brambles.",
     tip: "Sheep follow wool. Trot past them, and lead them in through the gate.",
-    targets: Targets { stitches: 200, seconds: 20 },
+    targets: Targets { stitches: 200, seconds: 15 },
     field: Field {
       pen: Pen { west: 700.0, north: 195.0, east: 920.0, south: 405.0, gate: :west },
       brambles: [
@@ -43,14 +43,14 @@ pub fn long_hedge() -> Job {
   Job {
     title: "The Long Hedge",
     note: "There's no way round the hedge, I'm afraid. Push on through, and they'll come after you. A real sheep never minds a few thorns.",
-    tip: "Once you're clear of the thorns, bite the thread, or it'll run until there's no suit left.",
-    targets: Targets { stitches: 170, seconds: 25 },
+    tip: "Cross where it's thinnest. Then bite the thread at once, before your rump shows.",
+    targets: Targets { stitches: 150, seconds: 20 },
     field: Field {
       pen: Pen { west: 700.0, north: 60.0, east: 920.0, south: 270.0, gate: :south },
       brambles: [
-        capsule(440.0, 20.0, 470.0, 200.0, 32.0),
-        capsule(470.0, 200.0, 430.0, 400.0, 36.0),
-        capsule(430.0, 400.0, 480.0, 580.0, 30.0),
+        capsule(440.0, 20.0, 470.0, 200.0, 36.0),
+        capsule(470.0, 200.0, 430.0, 400.0, 20.0),
+        capsule(430.0, 400.0, 480.0, 580.0, 36.0),
         circle(690.0, 530.0, 34.0),
       ],
     },
@@ -90,7 +90,7 @@ pub fn mill_pond() -> Job {
     title: "The Mill Pond",
     note: "The lambs are out, and they startle at anything. By the way, there's something gray and bushy stuck to your behind.",
     tip: "Your rump is bare. Keep facing the flock, and lead them by walking backward.",
-    targets: Targets { stitches: 150, seconds: 40 },
+    targets: Targets { stitches: 150, seconds: 25 },
     field: Field {
       pen: Pen { west: 730.0, north: 360.0, east: 930.0, south: 570.0, gate: :north },
       brambles: [
@@ -119,7 +119,7 @@ pub fn rams_walk() -> Job {
     title: "The Rams' Walk",
     note: "The old boys won't be hurried by any sheep alive. The only time I ever saw them run was when they smelled a wolf.",
     tip: "Rams dawdle after wool, but they bolt from wolf. You can be tidy or you can be quick.",
-    targets: Targets { stitches: 200, seconds: 28 },
+    targets: Targets { stitches: 200, seconds: 30 },
     field: Field {
       pen: Pen { west: 730.0, north: 50.0, east: 930.0, south: 250.0, gate: :south },
       brambles: [
@@ -142,7 +142,7 @@ pub fn blackberry_wood() -> Job {
     title: "Blackberry Wood",
     note: "They've gone berrying, and they're all over the place. Do bring everyone home. I'd hate to think of a wolf about.",
     tip: "Pick your way. Sheep in the pen will follow you out again, unless you show them some wolf.",
-    targets: Targets { stitches: 190, seconds: 50 },
+    targets: Targets { stitches: 175, seconds: 30 },
     field: Field {
       pen: Pen { west: 30.0, north: 190.0, east: 250.0, south: 410.0, gate: :east },
       brambles: [
@@ -171,21 +171,21 @@ pub fn county_show() -> Job {
   Job {
     title: "The County Show",
     note: "The whole flock, and the whole county watching. I've known since Monday, you know. You're the best shepherd I ever had.",
-    tip: "Two hedges, and a gate on the far side. Count your stitches, and show your good side.",
-    targets: Targets { stitches: 150, seconds: 55 },
+    tip: "Two hedges. Sidle through one of them sideways, and it's your flanks that pay.",
+    targets: Targets { stitches: 90, seconds: 45 },
     field: Field {
       pen: Pen { west: 490.0, north: 180.0, east: 740.0, south: 420.0, gate: :east },
       brambles: [
         capsule(290.0, 20.0, 320.0, 300.0, 30.0),
         capsule(320.0, 300.0, 290.0, 580.0, 30.0),
-        capsule(640.0, 20.0, 620.0, 150.0, 28.0),
-        capsule(620.0, 450.0, 640.0, 580.0, 28.0),
+        capsule(640.0, 20.0, 620.0, 150.0, 20.0),
+        capsule(620.0, 450.0, 640.0, 580.0, 20.0),
       ],
     },
     start: facing_east(70.0, 300.0),
     flock: huddle(:ewe, 5, 150.0, 90.0)
       + huddle(:lamb, 5, 150.0, 510.0)
-      + huddle(:ram, 2, 440.0, 90.0)
+      + huddle(:ram, 2, 830.0, 490.0)
       + huddle(:ewe, 4, 440.0, 510.0),
   }
 }

@@ -1,7 +1,7 @@
 // One day's work in progress: a field, and everything that moves in it.
 import ./clock { tick_seconds, ticks_per_second }
 import ./field { Field, clear_of }
-import ./geometry { Capsule, Vec, direction, distance, limited }
+import ./geometry { Capsule, Vec, direction, distance, from_angle, limited }
 import ./outcome { Outcome }
 import ./sheep { Sheep, amble }
 import ./sight { Mood, Pose, mood_at }
@@ -113,11 +113,18 @@ fn Pasture.move_wolf(edit self, steering: Steering) {
   @wolf.distance_walked += step
 
   // Thorns only catch a wolf who's on the move, so he can bite himself free among them.
-  if thorn is some(place) and step > 0.2 {
-    @wool.snag(@wolf.pose.side_toward(place), before + direction(before, place) * wolf_radius)
+  if thorn is some(place) {
+    if step > 0.2 { @tangle_on(place) }
+  } else {
+    @wool.pull_to(@wolf.pose.place)
   }
+}
 
-  @wool.pull_to(@wolf.pose.place)
+// Among thorns the yarn comes away in loops, so each step there costs about three times as much.
+fn Pasture.tangle_on(edit self, thorn: Vec) {
+  wolf = @wolf.pose
+  @wool.snag(wolf.side_toward(thorn), wolf.place + direction(wolf.place, thorn) * wolf_radius)
+  @wool.pull_to(wolf.place + from_angle(@wolf.distance_walked / 4.0) * 14.0)
 }
 
 fn Pasture.move_sheep(edit self, number: Int) {

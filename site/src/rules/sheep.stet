@@ -10,7 +10,7 @@ import ./suit { Suit }
 pub table Breed | radius: F64 | following_speed: F64 | fleeing_speed: F64 | weight: F64 {
   ewe           | 13.0        | 104.0                | 128.0              | 1.0
   lamb          | 10.0        | 128.0                | 160.0              | 0.4
-  ram           | 15.0        | 58.0                 | 132.0              | 4.0
+  ram           | 15.0        | 32.0                 | 132.0              | 4.0
 }
 
 // A follower stops this far from the wolf.
