@@ -1,0 +1,25 @@
+// A portrait on the page.
+import browser
+import ./art/portrait { paint_portrait, portrait_height, portrait_width }
+import ./rules/captions { portrait_title }
+import ./rules/outcome { Outcome }
+
+const sharpness = 2
+
+fn paint(canvas: HTMLCanvasElement, outcome: Outcome) {
+  brush = canvas.get_context("2d") else return
+  brush.scale(sharpness, sharpness)
+  paint_portrait(brush, outcome)
+}
+
+pub view Portrait(outcome: Outcome) {
+  <canvas
+    class="portrait"
+    key={outcome}
+    width={portrait_width * sharpness}
+    height={portrait_height * sharpness}
+    role="img"
+    aria-label="Portrait: {portrait_title(outcome.suit)}"
+    on.mount={paint(element, outcome)}
+  ></canvas>
+}
