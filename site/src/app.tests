@@ -1,5 +1,7 @@
 import test_tabs { css, wait }
-import ./helpers { color_of, hold, is_solid_at, open_game, point_at, send_wolf, start_monday }
+import ./helpers {
+  color_of, hold, is_solid_at, open_game, point_at, send_wolf, snag_on_monday, start_monday,
+}
 
 with test_tabs
 
@@ -43,9 +45,9 @@ test "he follows a drag, and stops if the touch is interrupted" {
 test "the ground is dark on the side that shows wolf, and the dark turns with him" {
   tab = start_monday()
 
-  // Through the bramble in the south-west corner, and then east with the thread running.
-  send_wolf(tab, 130.0, 545.0, 3s)
-  send_wolf(tab, 250.0, 545.0, 1400ms)
+  snag_on_monday(tab)
+  tab.press("space")
+  wait(1s)
   send_wolf(tab, 250.0, 300.0, 3s)
   expect color_of(tab, ".action", 215.0, 450.0).r < 120
   expect color_of(tab, ".action", 215.0, 150.0).r > 240

@@ -25,6 +25,8 @@ fn way_of(code: Str) -> Vec? {
 }
 
 pub fn press_key(event: KeyEvent) {
+  // A Mac doesn't report keys that are let go while its Command key is down.
+  if event.meta { let_go() }
   if event.ctrl or event.meta or event.alt { return }
   @held_keys.add(event.code)
   if way_of(event.code) is not none {

@@ -46,6 +46,12 @@ pub fn count_heads() {
   if @phase is :playing | :paused { @phase = :counted }
 }
 
+// The day waits for his first step, so that there's time to look the field over.
+fn tick() {
+  steering = controls.steering(@pasture.wolf.pose.place)
+  if @pasture.ticks > 0 or steering.heading.length() > 0.0 { @pasture.tick(steering) }
+}
+
 task run_day {
   run while @phase == :playing
 
@@ -59,7 +65,7 @@ task run_day {
     // Rounding to the nearest tick keeps a 60 Hz screen from getting two in one frame and none in
     // the next.
     while seconds_owed > tick_seconds / 2.0 {
-      @pasture.tick(controls.steering(@pasture.wolf.pose.place))
+      tick()
       seconds_owed -= tick_seconds
     }
   }

@@ -41,3 +41,20 @@ pub fn color_of(tab: BrowserTab, layer: Str, x: F64, y: F64) -> TestColor {
 pub fn is_solid_at(tab: BrowserTab, x: F64, y: F64) -> Bool {
   color_of(tab, ".action", x, y).a == 255
 }
+
+pub fn text_of(tab: BrowserTab, selector: Str) -> Text { tab.texts(css(selector)).join(" | ") }
+
+// Gathers both of Monday's huddles and leads them in, well clear of the brambles.
+pub fn win_monday(tab: BrowserTab) {
+  send_wolf(tab, 300.0, 230.0, 2400ms)
+  send_wolf(tab, 330.0, 350.0, 1600ms)
+  send_wolf(tab, 520.0, 315.0, 2s)
+  send_wolf(tab, 680.0, 300.0, 1600ms)
+  send_wolf(tab, 860.0, 300.0, 5s)
+}
+
+// Runs through the bramble in Monday's south-west corner, and stops with the thread still on.
+pub fn snag_on_monday(tab: BrowserTab) {
+  send_wolf(tab, 130.0, 545.0, 3s)
+  send_wolf(tab, 250.0, 545.0, 2s)
+}

@@ -1,0 +1,54 @@
+import test_tabs { BrowserTab, css, role, wait }
+import ./helpers { hold, send_wolf, snag_on_monday, start_monday, text_of, win_monday }
+
+with test_tabs
+
+// Whether the portrait is pale at a point of its 440 by 480, as wool is and fur and grass aren't.
+fn is_pale_at(tab: BrowserTab, x: F64, y: F64) -> Bool {
+  scale = tab.bounding_box(css(".portrait")).width / 440.0
+  tab.color_at(css(".portrait"), x * scale, y * scale).r > 195
+}
+
+test "a full pen ends the day with a head count and a portrait, and leads on to the next" {
+  tab = start_monday()
+  win_monday(tab)
+  expect text_of(tab, ".sampler h2") == "6 of 6 in the pen"
+  expect tab.texts(css(".heads span")) == ["1", "2", "3", "4", "5", "6"]
+  expect text_of(tab, ".remains") == "He still wears 200 stitches, and left 0 in the field."
+  expect tab.count(css(".goals li.won")) == 3
+  expect tab.is_visible(role(:img, "Portrait: Every Inch a Sheep"))
+
+  // He has his trousers, there's no heap, and the third pair of sheep is the last.
+  expect is_pale_at(tab, 193.0, 333.0) and not is_pale_at(tab, 318.0, 366.0)
+  expect is_pale_at(tab, 348.0, 259.0) and not is_pale_at(tab, 390.0, 245.0)
+  tab.press("enter")
+  expect text_of(tab, ".sampler h2") == "The Long Hedge" and text_of(tab, ".penned") == "0 of 8"
+}
+
+test "counting heads early shows who's missing, and what remains of the suit" {
+  tab = start_monday()
+  snag_on_monday(tab)
+  send_wolf(tab, 600.0, 545.0, 3s)
+  [on_suit, on_ground, _] = tab.texts(css(".ledger b")) else panic("the sum has another form")
+  tab.click("Count heads")
+  expect text_of(tab, ".sampler h2") == "0 of 6 in the pen"
+    and tab.count(css(".heads .missing")) == 6
+  expect text_of(tab, ".remains")
+    == "He still wears {on_suit} stitches, and left {on_ground} in the field."
+  expect tab.count(css(".goals li.won")) == 0
+
+  // His trousers and the left of his cardigan are in the heap, and he still has the right.
+  expect not is_pale_at(tab, 193.0, 333.0) and is_pale_at(tab, 318.0, 366.0)
+  expect not is_pale_at(tab, 260.0, 274.0) and is_pale_at(tab, 180.0, 274.0)
+  expect tab.is_focused("Try again") and tab.is_disabled("Count heads")
+}
+
+test "the sun sets after three minutes, with half a minute's warning" {
+  set_time_limit(120s)
+  tab = start_monday()
+  hold(tab, "up", 600ms)
+  wait(160s)
+  expect tab.is_visible("Sunset in") and text_of(tab, ".time") == "0:20"
+  wait(20s)
+  expect tab.is_visible("Monday's head count, after 3:00")
+}

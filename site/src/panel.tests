@@ -1,0 +1,94 @@
+import test_tabs { BrowserTab, css, wait }
+import ./helpers { color_of, hold, is_solid_at, send_wolf, snag_on_monday, start_monday, text_of }
+
+with test_tabs
+
+fn numbers_in(tab: BrowserTab, selector: Str) -> List<Int> {
+  text_of(tab, selector).replace(",", " ").words().list().filter_map(word => word.to_int())
+}
+
+test "the clock waits for his first step, and stops for a pause" {
+  tab = start_monday()
+  wait(3s)
+  expect text_of(tab, ".time") == "0:00"
+  hold(tab, "up", 400ms)
+  wait(2s)
+  expect text_of(tab, ".time") == "0:02"
+  tab.press("p")
+  wait(5s)
+  expect tab.is_visible("Tea break") and text_of(tab, ".time") == "0:02"
+  tab.press("p")
+  wait(2200ms)
+  expect not tab.is_visible("Tea break") and text_of(tab, ".time") == "0:04"
+}
+
+test "leaving the tab pauses the game, and lets go of the keys" {
+  tab = start_monday()
+  wait(200ms)
+  tab.key_down("up")
+  wait(600ms)
+  tab.hide()
+  tab.show()
+  tab.click("Back to work")
+  wait(2s)
+  expect is_solid_at(tab, 95.0, 230.0)
+}
+
+test "the gauges and the sum follow the suit as it unravels" {
+  tab = start_monday()
+  expect text_of(tab, ".ledger") == "200 on the suit + 0 on the ground = 200 stitches"
+  snag_on_monday(tab)
+  send_wolf(tab, 600.0, 545.0, 0s)
+  for _ in 0..8 {
+    [on_suit, on_ground, 200] = numbers_in(tab, ".ledger") else panic("the sum has another form")
+    expect on_ground > 0 and on_suit + on_ground == 200
+    expect numbers_in(tab, ".gauges li").sum() == on_suit
+    wait(400ms)
+  }
+
+  expect tab.texts(css(".gauges li")).has("Rump 0, wolf")
+  expect tab.texts(css(".gauges li")).has("Right flank 50, woolly")
+}
+
+test "the thread can be bitten only while it runs, by the button or by Space with Shift held" {
+  by_key = each(true, false)
+  tab = start_monday()
+  expect tab.is_disabled("Bite thread")
+  snag_on_monday(tab)
+  if by_key { tab.press("shift+space") } else { tab.click("Bite thread") }
+  wait(1s)
+  kept = text_of(tab, ".ledger")
+  send_wolf(tab, 250.0, 300.0, 2s)
+  expect tab.is_disabled("Bite thread") and text_of(tab, ".ledger") == kept
+}
+
+test "with Shift held or Keep facing on, he goes north with his nose still to the east" {
+  by_key = each(true, false)
+  tab = start_monday()
+  if by_key { tab.key_down("shift") } else { tab.click("Keep facing") }
+  expect tab.attribute("Keep facing", "aria-pressed") == "true"
+  send_wolf(tab, 90.0, 150.0, 3s)
+  expect is_solid_at(tab, 125.0, 160.0) and not is_solid_at(tab, 90.0, 125.0)
+}
+
+test "starting over knits the suit up again, and turns Keep facing off" {
+  tab = start_monday()
+  snag_on_monday(tab)
+  tab.press("f")
+  tab.press("r")
+  wait(1s)
+  expect numbers_in(tab, ".ledger") == [200, 0, 200] and text_of(tab, ".time") == "0:00"
+  expect tab.attribute("Keep facing", "aria-pressed") == "false"
+}
+
+test "the count rises as sheep come in, and falls as they follow him out" {
+  tab = start_monday()
+  send_wolf(tab, 330.0, 380.0, 3s)
+  send_wolf(tab, 520.0, 315.0, 2s)
+  send_wolf(tab, 680.0, 300.0, 2s)
+  send_wolf(tab, 860.0, 300.0, 4s)
+  expect text_of(tab, ".penned") == "3 of 6"
+  send_wolf(tab, 720.0, 300.0, 2s)
+  send_wolf(tab, 560.0, 320.0, 4s)
+  expect text_of(tab, ".penned") == "0 of 6"
+}
