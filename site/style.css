@@ -50,6 +50,36 @@ h1 {
   white-space: nowrap;
 }
 
+.week, .tools {
+  display: flex;
+  gap: 0.25rem;
+}
+
+.week button {
+  display: grid;
+  justify-items: center;
+  gap: 0.2rem;
+  padding: 0.3rem 0.55rem 0.4rem;
+  border-radius: 8px;
+  color: var(--cream);
+  font-size: 0.85rem;
+  font-weight: 600;
+}
+
+.week button:hover, .tools button:hover { background: rgb(255 255 255 / 0.14) }
+
+.week button[aria-current] {
+  background: var(--linen);
+  color: var(--ink);
+}
+
+.tools button {
+  background: none;
+  color: var(--cream);
+}
+
+.game > header :focus-visible { outline-color: var(--gold) }
+
 /* The field */
 
 .stage {
@@ -219,6 +249,12 @@ h1 {
   border-radius: 50%;
 }
 
+.awards {
+  display: flex;
+  gap: 2px;
+  font-size: 0.6rem;
+}
+
 .award-full_flock { --button: #d9503c }
 .award-tidy_suit { --button: var(--gold) }
 .award-brisk_work { --button: #5fb0d6 }
@@ -340,6 +376,55 @@ h1 {
 .buttons [aria-pressed="true"] {
   background: var(--navy);
   color: var(--cream);
+}
+
+/* Dialogs */
+
+.leaflet {
+  width: min(62rem, 100vw - 1.5rem);
+  max-width: none;
+  background: var(--linen);
+}
+
+.leaflet header {
+  display: flex;
+  align-items: center;
+  justify-content: space-between;
+}
+
+.leaflet h2 { font: 700 1.7rem var(--font-heading) }
+
+.gallery {
+  display: flex;
+  flex-wrap: wrap;
+  justify-content: center;
+  gap: 0.75rem 1.25rem;
+}
+
+.gallery figure {
+  width: min(12.5rem, 45%);
+  margin: 0;
+}
+
+.gallery figcaption {
+  display: grid;
+  justify-items: center;
+  gap: 0.15rem;
+  margin: 0;
+  color: var(--faded);
+  text-align: center;
+}
+
+.gallery b { color: var(--ink) }
+
+.gallery .awards { font-size: 0.9rem }
+
+.empty-hoop {
+  aspect-ratio: 1;
+  margin: 7% 2% 6%;
+  border: 6px double #d9ad6f;
+  border-radius: 50%;
+  background: #f0e4c8;
 }
 
 @keyframes settle { from { opacity: 0; translate: 0 10px } }

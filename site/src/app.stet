@@ -3,6 +3,7 @@ import widgets/shortcuts { Command }
 import ./cards
 import ./controls
 import ./game
+import ./header { Header }
 import ./panel { Panel }
 import ./stage { Stage }
 
@@ -43,7 +44,7 @@ fn press_key(event: KeyEvent) {
 
 view Page() {
   <main class="game light" on.keydown={press_key(event)} on.keyup={controls.release_key(event)}>
-    <header><h1>"The Unraveling Sheep Suit"</h1></header>
+    <Header/>
     <div class="stage">
       <Stage/>
       if game.phase != :playing {

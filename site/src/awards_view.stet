@@ -11,8 +11,14 @@ fn goal_text(award: Award, targets: Targets) -> Text {
   }
 }
 
-pub view Badge(award: Award, is_won: Bool) {
+view Badge(award: Award, is_won: Bool) {
   <span class="award award-{award.name}" class.won={is_won}></span>
+}
+
+pub view Badges(won: List<Award>) {
+  <span class="awards">
+    for award in Award.all { <Badge award={award} is_won={won.has(award)}/> }
+  </span>
 }
 
 pub view Goals(targets: Targets, won: List<Award>) {

@@ -2,6 +2,7 @@
 import icons { Icon }
 import ./awards_view { Goals, clock_text }
 import ./game
+import ./header
 import ./portrait_view { Portrait }
 import ./rules/captions { farmers_remark }
 import ./rules/outcome { Outcome }
@@ -13,7 +14,7 @@ pub view Briefing() {
       <hgroup><p>{game.day.label}</p><h2>{game.job.title}</h2></hgroup>
       <blockquote>"“{game.job.note}”" <cite>"The farmer"</cite></blockquote>
       <p class="tip">{game.job.tip}</p>
-      <Goals targets={game.job.targets} won={[]}/>
+      <Goals targets={game.job.targets} won={game.album.awards(game.day)}/>
       <div class="row">
         <button class="primary" autofocus on.click={game.play()}>"Start work"</button>
       </div>
@@ -25,7 +26,7 @@ pub view Paused() {
   <section class="sampler brief" aria-label="Paused">
     <div class="words">
       <h2>"Tea break"</h2>
-      <Goals targets={game.job.targets} won={[]}/>
+      <Goals targets={game.job.targets} won={game.album.awards(game.day)}/>
       <div class="row">
         <button class="primary" autofocus on.click={game.play()}>"Back to work"</button>
         <button on.click={game.start_over()}>"Start over"</button>
@@ -36,7 +37,7 @@ pub view Paused() {
 
 pub view HeadCount(outcome: Outcome) {
   <section class="sampler" aria-label="Head count">
-    <Portrait outcome={outcome}/>
+    <Portrait id="sitting" outcome={outcome}/>
     <div class="words">
       <hgroup>
         <p>"{game.day.label}'s head count, after {clock_text(outcome.seconds)}"</p>
@@ -73,6 +74,14 @@ view WhatNext(is_full_flock: Bool) {
       >
         "On to {next.label}" <Icon name={icons.arrow_right}/>
       </button>
+    } else {
+      <button
+        class.primary={is_full_flock}
+        autofocus={is_full_flock}
+        on.click={header.show(:album)}
+      >
+        "See the week's album"
+      </button>
     }
     <button
       class.primary={not is_full_flock}
@@ -80,6 +89,14 @@ view WhatNext(is_full_flock: Bool) {
       on.click={game.start_over()}
     >
       "Try again"
+    </button>
+    <button
+      class="icon"
+      aria-label="Save the portrait"
+      data-tip="Save the portrait"
+      on.click={portrait_view.save_portrait("sheep-suit-{game.day.name}.png")}
+    >
+      <Icon name={icons.download}/>
     </button>
   </div>
 }

@@ -1,5 +1,7 @@
 // The day that's being played, and the loop that plays it.
+import storage
 import ./controls
+import ./rules/album { Album }
 import ./rules/clock { tick_seconds }
 import ./rules/week { Day }
 
@@ -8,9 +10,12 @@ const longest_frame_seconds = 0.2
 
 pub type Phase = briefing | playing | paused | counted
 
-pub var day = Day.monday
+live saved = storage.slot("album", Album {})
+pub live album = @saved.value
+
+pub var day = @album.first_unfinished()
 pub var phase = Phase.briefing
-pub var pasture = Day.monday.job().begin()
+pub var pasture = @day.job().begin()
 
 pub live job = @day.job()
 
@@ -43,7 +48,10 @@ pub fn bite() {
 }
 
 pub fn count_heads() {
-  if @phase is :playing | :paused { @phase = :counted }
+  if @phase is :briefing | :counted { return }
+  @phase = :counted
+  (today, outcome, targets) = (@day, @pasture.outcome(), @job.targets)
+  @saved.change(it => it.record(today, outcome, targets))
 }
 
 // The day waits for his first step, so that there's time to look the field over.

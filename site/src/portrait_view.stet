@@ -12,7 +12,17 @@ fn paint(canvas: HTMLCanvasElement, outcome: Outcome) {
   paint_portrait(brush, outcome)
 }
 
-pub view Portrait(outcome: Outcome) {
+// Saves the portrait that's on the card over the field.
+pub action save_portrait(name: Text) {
+  skip if running
+
+  canvas = document.element("canvas#sitting")
+  if await canvas.blob("image/png") is some(picture) {
+    Files.download(File([picture], name, type: "image/png"))
+  }
+}
+
+pub view Portrait(outcome: Outcome, ...canvas) {
   <canvas
     class="portrait"
     key={outcome}
@@ -21,5 +31,6 @@ pub view Portrait(outcome: Outcome) {
     role="img"
     aria-label="Portrait: {portrait_title(outcome.suit)}"
     on.mount={paint(element, outcome)}
+    ...
   ></canvas>
 }

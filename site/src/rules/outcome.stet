@@ -1,7 +1,14 @@
 // How a day ended, and what the farmer makes of it.
+import json { Json }
 import ./suit { Suit, original_stitches }
 
+// A portrait has seats for this many.
+const largest_flock = 20
+
 pub data Outcome { penned: Size, flock_size: Size, suit: Suit, seconds: Size }
+  where penned <= flock_size <= largest_flock
+
+pub Outcome is Json
 
 pub fn Outcome.is_full_flock(self) -> Bool { @penned == @flock_size }
 
@@ -11,6 +18,7 @@ pub fn Outcome.stitches_lost(self) -> Int { original_stitches - @suit.total() }
 pub data Targets { stitches: Int, seconds: Int }
 
 pub type Award = full_flock | tidy_suit | brisk_work
+pub Award is Json
 
 pub fn Outcome.earns(self, award: Award, targets: Targets) -> Bool {
   // Nothing is won by leaving sheep out, however quickly or neatly it's done.

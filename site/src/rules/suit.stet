@@ -1,4 +1,5 @@
 // The sheep suit, which is knitted in four panels, one for each side of the wolf.
+import json { Json }
 
 pub const stitches_per_side = 50
 pub const original_stitches = 200
@@ -18,6 +19,8 @@ pub data Suit {
   right: Stitches = stitches_per_side,
   rump: Stitches = stitches_per_side,
 }
+
+pub Suit is Json
 
 pub fn Suit.stitches(self, side: Side) -> Stitches {
   match side {

@@ -1,0 +1,60 @@
+// The bar across the top, and the dialogs that it opens.
+import icons { Icon }
+import widgets/dialog
+import widgets/tooltips
+import ./album_view { Gallery }
+import ./awards_view { Badges }
+import ./game
+import ./rules/week { Day }
+
+pub type Leaflet = album
+
+var open_leaflet: Leaflet? = none
+
+pub fn show(leaflet: Leaflet) {
+  game.pause()
+  @open_leaflet = leaflet
+}
+
+pub view Header() {
+  <header>
+    <h1>"The Unraveling Sheep Suit"</h1>
+    <nav class="week" aria-label="The week">
+      for day in Day.all { <DayButton day={day}/> }
+    </nav>
+    <div class="tools">
+      <button class="icon" aria-label="Album" data-tip="Album" on.click={show(:album)}>
+        <Icon name={icons.images}/>
+      </button>
+    </div>
+  </header>
+  <tooltips.Tooltips/>
+  if @open_leaflet == :album { <Sheet title="The staff album"><Gallery/></Sheet> }
+}
+
+view DayButton(day: Day) {
+  live won = game.album.awards(day)
+
+  <button
+    class="plain"
+    aria-label="{day.label}, {@won.size} of 3 buttons"
+    aria-current={if day == game.day { some("true") } else { none }}
+    data-tip={day.job().title}
+    on.click={game.open_day(day)}
+  >
+    {day.label.first_bytes(3)}
+    <Badges won={@won}/>
+  </button>
+}
+
+view Sheet(title: Str, children: view()) {
+  <dialog.Dialog class="leaflet" aria-label={title} on.close={@open_leaflet = none}>
+    <header>
+      <h2>{title}</h2>
+      <button class="icon ghost" aria-label="Close" on.click={@open_leaflet = none}>
+        <Icon name={icons.x}/>
+      </button>
+    </header>
+    children()
+  </dialog.Dialog>
+}

@@ -1,0 +1,70 @@
+import test_tabs { becomes_true, css, open_blank_tab, role, wait }
+import ./helpers { hold, open_game, start_monday, text_of, win_monday }
+
+with test_tabs
+
+test "any day can be chosen, even in the middle of another, and some begin half undone" {
+  tab = start_monday()
+  hold(tab, "up", 1s)
+  tab.click("Wednesday, 0 of 3 buttons")
+  expect text_of(tab, ".sampler h2") == "Washing Day" and text_of(tab, ".time") == "0:00"
+  expect text_of(tab, ".ledger") == "50 on the suit + 150 on the ground = 200 stitches"
+  expect tab.is_visible(role(:img, "Portrait: Wolf in Sheep's Trousers"))
+  expect tab.texts(css(".goals li"))
+    == ["Pen the whole flock", "…with 50 stitches still on", "…in 0:25 or less"]
+}
+
+test "a win outlasts a worse try and a reload, and he picks up on the next day" {
+  set_time_limit(120s)
+  tab = start_monday()
+  win_monday(tab)
+  tab.click("Try again")
+  tab.click("Count heads")
+  tab.reload()
+  expect text_of(tab, ".sampler h2") == "The Long Hedge"
+  expect tab.is_visible("Monday, 3 of 3 buttons")
+  tab.click("Album")
+  expect text_of(tab, ".award-count") == "3 of 21 buttons sewn on"
+  expect tab.texts(css("figcaption"))[..2]
+    == ["Monday 6 of 6 sheep, 200 stitches", "Tuesday Not worked yet"]
+}
+
+test "two tabs add to the same album" {
+  (first, second) = (open_game(), open_game())
+  second.click("Friday, 0 of 3 buttons")
+  for tab in [first, second] { tab.click("Start work") }
+  for tab in [first, second] { tab.click("Count heads") }
+  first.click("Album")
+  expect first.count(css(".gallery .portrait")) == 2
+}
+
+test "opening the album stops the clock" {
+  tab = start_monday()
+  hold(tab, "up", 600ms)
+  tab.click("Album")
+  wait(3s)
+  tab.press("escape")
+  expect tab.is_visible("Tea break") and text_of(tab, ".time") == "0:00"
+}
+
+test "an album with an impossible flock in it is set aside" {
+  tab = open_blank_tab()
+  portrait = `{"penned":99999999,"flock_size":99999999,"suit":{},"seconds":1}`
+  tab.store(:local, "album", `{"entries":{"monday":{"awards":[],"portrait":` + portrait + "}}}")
+  tab.visit("/")
+  tab.click("Album")
+  expect tab.count(css(".empty-hoop")) == 7
+}
+
+test "Sunday's portrait can be saved, and leads to the album" {
+  tab = open_game()
+  tab.click("Sunday, 0 of 3 buttons")
+  tab.click("Start work")
+  tab.click("Count heads")
+  tab.click("Save the portrait")
+  expect becomes_true(5s, () => tab.downloads().size == 1)
+  expect tab.downloads()[0].name == "sheep-suit-sunday.png"
+    and tab.downloads()[0].body.size > 20_000
+  tab.click("See the week's album")
+  expect tab.texts(css("figcaption"))[6] == "Sunday 0 of 16 sheep, 200 stitches"
+}
