@@ -114,6 +114,14 @@ h1 {
   background: rgb(24 36 44 / 0.3);
 }
 
+.advice {
+  grid-column: 1 / -1;
+  min-height: 1.5em;
+  color: var(--cream);
+  font: italic 1.15rem / 1.3 var(--font-heading);
+  text-align: center;
+}
+
 /* Linen, with a running stitch round its edge */
 
 .sampler, .panel {
@@ -393,6 +401,27 @@ h1 {
 }
 
 .leaflet h2 { font: 700 1.7rem var(--font-heading) }
+
+.help {
+  display: flex;
+  flex-wrap: wrap;
+  gap: 1rem 2.5rem;
+}
+
+.help > * {
+  display: grid;
+  flex: 1 1 16rem;
+  align-content: start;
+  gap: 0.75rem;
+}
+
+.help ul {
+  flex-grow: 8;
+  margin: 0;
+  padding: 0;
+  font-size: 1rem;
+  list-style: none;
+}
 
 .gallery {
   display: flex;

@@ -6,7 +6,7 @@ import ./rules/wolf { Steering }
 const near_enough = 12.0
 
 var held_keys = Set<Text>()
-var destination: Vec? = none
+pub var destination: Vec? = none
 var dragging_pointer: Int? = none
 var is_facing_locked = false
 

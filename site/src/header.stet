@@ -5,9 +5,10 @@ import widgets/tooltips
 import ./album_view { Gallery }
 import ./awards_view { Badges }
 import ./game
+import ./help { Help }
 import ./rules/week { Day }
 
-pub type Leaflet = album
+pub type Leaflet = album | help
 
 var open_leaflet: Leaflet? = none
 
@@ -26,10 +27,14 @@ pub view Header() {
       <button class="icon" aria-label="Album" data-tip="Album" on.click={show(:album)}>
         <Icon name={icons.images}/>
       </button>
+      <button class="icon" aria-label="How to play" data-tip="How to play" on.click={show(:help)}>
+        <Icon name={icons.circle_question_mark}/>
+      </button>
     </div>
   </header>
   <tooltips.Tooltips/>
   if @open_leaflet == :album { <Sheet title="The staff album"><Gallery/></Sheet> }
+  if @open_leaflet == :help { <Sheet title="How to pass for a sheep"><Help/></Sheet> }
 }
 
 view DayButton(day: Day) {

@@ -68,3 +68,12 @@ test "Sunday's portrait can be saved, and leads to the album" {
   tab.click("See the week's album")
   expect tab.texts(css("figcaption"))[6] == "Sunday 0 of 16 sheep, 200 stitches"
 }
+
+test "the help lists the keys, and they do nothing while it's open" {
+  tab = start_monday()
+  tab.click("How to play")
+  expect tab.has_text(role(:dialog), "Start the field over")
+  tab.press("p")
+  tab.click("Close")
+  expect tab.is_visible("Tea break")
+}

@@ -55,6 +55,7 @@ test "the thread can be bitten only while it runs, by the button or by Space wit
   tab = start_monday()
   expect tab.is_disabled("Bite thread")
   snag_on_monday(tab)
+  expect tab.has_text(css(".advice"), "Snagged! Your rump is unraveling.")
   if by_key { tab.press("shift+space") } else { tab.click("Bite thread") }
   wait(1s)
   kept = text_of(tab, ".ledger")

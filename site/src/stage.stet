@@ -1,6 +1,6 @@
 // The field on the screen, as one canvas for its scenery with another over it for what moves.
 import browser
-import ./art/action { paint_action }
+import ./art/action { paint_action, paint_destination }
 import ./art/brush { Brush }
 import ./art/scenery { paint_scenery }
 import ./controls
@@ -38,6 +38,10 @@ fn keep_painted(canvas: HTMLCanvasElement) {
   loop {
     painted_ticks = game.pasture.ticks
     paint_action(brush, game.pasture)
+    if controls.destination is some(place) {
+      paint_destination(brush, place, game.pasture.wolf.pose.place)
+    }
+
     await until game.pasture.ticks != painted_ticks
   }
 }

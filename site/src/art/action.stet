@@ -3,8 +3,8 @@ import browser
 import math { pi, tau }
 import ../rules/clock { tick_seconds }
 import ../rules/field { height, width }
-import ../rules/geometry { Vec, angle_of, from_angle, vec }
-import ../rules/pasture { Pasture, ticks_to_shut_gate }
+import ../rules/geometry { Vec, angle_of, distance, from_angle, vec }
+import ../rules/pasture { Pasture, daylight_ticks, ticks_to_shut_gate }
 import ../rules/pen { Pen, gate_width }
 import ../rules/sight { Mood, Pose, sight_range }
 import ../rules/suit { Side, Suit }
@@ -27,6 +27,24 @@ pub fn paint_action(brush: Brush, pasture: Pasture) {
   head_shake = if pasture.is_biting() { (seconds * 38.0).sin() * 0.14 } else { 0.0 }
   paint_wolf(brush, pasture.wolf, pasture.wool.suit, head_shake)
   for sheep in pasture.flock { paint_mood(brush, sheep.pose.place, pasture.mood_of(sheep)) }
+  paint_dusk(brush, F64(daylight_ticks - pasture.ticks) * tick_seconds)
+}
+
+// The light turns to evening over the last minute.
+fn paint_dusk(brush: Brush, seconds_left: F64) {
+  if seconds_left >= 60.0 { return }
+  brush.fill_style = "rgb(110 36 70 / {0.4 * (1.0 - seconds_left / 60.0)})"
+  brush.fill_rect(0, 0, width, height)
+}
+
+// A cross-stitch marks where he has been sent, until he's nearly there.
+pub fn paint_destination(brush: Brush, place: Vec, wolf_place: Vec) {
+  if distance(place, wolf_place) < 50.0 { return }
+  placed(brush, place, 0.0, 1.0, () => {
+    cross = "M-6 -6L6 6M6 -6L-6 6"
+    curve(brush, cream, 6.0, cross)
+    curve(brush, berry, 3.0, cross)
+  })
 }
 
 table quarter_turns(side: Side) -> F64 {

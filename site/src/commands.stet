@@ -1,0 +1,35 @@
+// The keys that do something once, as opposed to those that are held to steer.
+import widgets/shortcuts { Command }
+import ./controls
+import ./game
+
+pub type Shortcut = bite | keep_facing | pause | start_over
+
+pub const all: List<Command<Shortcut>> = [
+  Command { id: :bite, label: "Bite the thread", keys: "space" },
+  Command { id: :keep_facing, label: "Keep facing, without holding Shift", keys: "f" },
+  Command { id: :pause, label: "Pause, or go back to work", keys: "p" },
+  Command { id: :start_over, label: "Start the field over", keys: "r" },
+]
+
+var listener = shortcuts.Listener()
+
+// While a card shows, Space belongs to its buttons.
+live available = match game.phase {
+  :playing => all
+  :paused | :counted => all.filter(command => command.id is :pause | :start_over)
+  :briefing => []
+}
+
+pub fn press_key(event: KeyEvent) {
+  // Shift is held for sidling, and mustn't change what another key does.
+  unshifted = KeyEvent { ..event, shift: false, key: event.key.lower_ascii() }
+  shortcut = @listener.press(unshifted, @available) else return
+  if event.repeat { return }
+  match shortcut {
+    :bite => game.bite()
+    :keep_facing => controls.toggle_facing_lock()
+    :pause => if game.phase == :paused { game.play() } else { game.pause() }
+    :start_over => game.start_over()
+  }
+}
