@@ -14,7 +14,12 @@ fn press_key(event: KeyEvent) {
 }
 
 view Page() {
-  <main class="game light" on.keydown={press_key(event)} on.keyup={controls.release_key(event)}>
+  <main
+    class="game light"
+    class.playing={game.phase == :playing}
+    on.keydown={press_key(event)}
+    on.keyup={controls.release_key(event)}
+  >
     <Header/>
     <div class="stage">
       <Stage/>

@@ -1,6 +1,7 @@
 // The keys that are held and the place that was pointed at, and how they steer the wolf.
 import ./rules/geometry { Vec, distance, vec }
 import ./rules/wolf { Steering }
+import ./stage
 
 // He stops this near to where he was sent, so that he doesn't overshoot and spin round.
 const near_enough = 12.0
@@ -84,5 +85,5 @@ fn heading_from(wolf_place: Vec) -> Vec {
 
   var heading = Vec.zero()
   for code in @held_keys { heading += (way_of(code) else Vec.zero()) }
-  heading
+  stage.lens.way_on_field(heading)
 }

@@ -5,27 +5,25 @@ import ./art/brush { Brush }
 import ./art/scenery { paint_scenery }
 import ./controls
 import ./game
+import ./lens { Lens }
 import ./rules/field { height, width }
 import ./rules/geometry { Vec, vec }
 
-// More pixels than this across the field would only slow the painting down.
-const most_pixels = 2000
-
-var pixels_across = 960
-
-live pixels_down = (F64(@pixels_across) * height / width).round().to_int_clamped()
+pub var lens = Lens {}
 
 fn watch_size(element: HTMLElement) {
   ResizeObserver(_ => {
-    @pixels_across =
-      (F64(element.client_width) * window.device_pixel_ratio).to_int_clamped(1, most_pixels)
+    size = vec(F64(element.client_width), F64(element.client_height))
+    @lens = Lens.fitting(size * window.device_pixel_ratio)
   }).observe(element)
 }
 
 fn brush_for(canvas: HTMLCanvasElement) -> Brush? {
   brush = try canvas.get_context("2d")
-  scale = F64(canvas.width) / width
-  brush.set_transform(scale, 0, 0, scale, 0, 0)
+  brush.translate(F64(canvas.width) / 2.0, F64(canvas.height) / 2.0)
+  brush.rotate(@lens.turn())
+  brush.scale(@lens.pixels_per_unit, @lens.pixels_per_unit)
+  brush.translate(-width / 2.0, -height / 2.0)
   brush
 }
 
@@ -37,7 +35,7 @@ fn keep_painted(canvas: HTMLCanvasElement) {
   brush = brush_for(canvas) else return
   loop {
     painted_ticks = game.pasture.ticks
-    paint_action(brush, game.pasture)
+    paint_action(brush, game.pasture, @lens.turn())
     if controls.destination is some(place) {
       paint_destination(brush, place, game.pasture.wolf.pose.place)
     }
@@ -46,11 +44,14 @@ fn keep_painted(canvas: HTMLCanvasElement) {
   }
 }
 
-fn place_of(event: PointerEvent) -> Vec { vec(event.x, event.y) * (width / event.width) }
+fn place_of(event: PointerEvent) -> Vec {
+  @lens.place_on_field(vec(event.x / event.width, event.y / event.height))
+}
 
 pub view Stage() {
   // The canvases are replaced, and so painted again, whenever this changes.
-  live version = "{game.day.name} {@pixels_across}"
+  live version = "{game.day.name} {@lens.is_upright} {@lens.pixels_per_unit}"
+  live size = @lens.canvas_size().map(F64.round)
 
   <div
     id="field"
@@ -65,16 +66,16 @@ pub view Stage() {
     <canvas
       class="scenery"
       key={@version}
-      width={@pixels_across}
-      height={@pixels_down}
+      width={@size.x}
+      height={@size.y}
       aria-hidden="true"
       on.mount={paint_once(element)}
     ></canvas>
     <canvas
       class="action"
       key={@version}
-      width={@pixels_across}
-      height={@pixels_down}
+      width={@size.x}
+      height={@size.y}
       role="img"
       aria-label="The field"
       on.mount={await keep_painted(element)}

@@ -14,7 +14,8 @@ import ./brush {
   Brush, berry, cream, curve, dot, ink, line, outline, placed, running_stitch, shadow, shape,
 }
 
-pub fn paint_action(brush: Brush, pasture: Pasture) {
+// The field may be turned on the screen, and `turn` says how far.
+pub fn paint_action(brush: Brush, pasture: Pasture, turn: F64) {
   seconds = F64(pasture.ticks) * tick_seconds
   brush.clear_rect(0, 0, width, height)
   for side in Side.all {
@@ -26,7 +27,7 @@ pub fn paint_action(brush: Brush, pasture: Pasture) {
   for sheep in pasture.flock { paint_sheep(brush, sheep, seconds) }
   head_shake = if pasture.is_biting() { (seconds * 38.0).sin() * 0.14 } else { 0.0 }
   paint_wolf(brush, pasture.wolf, pasture.wool.suit, head_shake)
-  for sheep in pasture.flock { paint_mood(brush, sheep.pose.place, pasture.mood_of(sheep)) }
+  for sheep in pasture.flock { paint_mood(brush, sheep.pose.place, pasture.mood_of(sheep), -turn) }
   paint_dusk(brush, F64(daylight_ticks - pasture.ticks) * tick_seconds)
 }
 
@@ -139,9 +140,9 @@ fn paint_gate(brush: Brush, pen: Pen, share_shut: F64) {
   }
 }
 
-fn paint_mood(brush: Brush, place: Vec, mood: Mood) {
+fn paint_mood(brush: Brush, place: Vec, mood: Mood, angle: F64) {
   if mood == :grazing { return }
-  placed(brush, place, 0.0, 1.0, () => {
+  placed(brush, place, angle, 1.0, () => {
     brush.translate(0, -23)
     if mood == :following {
       heart = "M0 5C-9 -1 -4 -8 0 -3C4 -8 9 -1 0 5Z"

@@ -1,0 +1,40 @@
+import test_tabs { BrowserTab, css, open_blank_tab, wait }
+import ./helpers { hold }
+
+with test_tabs
+
+fn open_on_phone(across: Int, down: Int) -> BrowserTab {
+  tab = open_blank_tab()
+  tab.add_touch_screen()
+  tab.resize(across, down)
+  tab.visit("/")
+  tab.set_frame_rate(5)
+  tab
+}
+
+test "the field and every button fit a screen of any shape while he works" {
+  (across, down) = each((390, 700), (844, 390), (768, 1024), (1366, 640))
+  tab = open_on_phone(across, down)
+  expect not tab.overflows_horizontally(css("html"))
+  expect not tab.overflows_horizontally(css(".week"))
+  tab.tap("Start work")
+  for box in tab.bounding_boxes(css("#field, .buttons button, .advice")) {
+    expect box.x >= 0.0 and box.x + box.width <= F64(across)
+    expect box.y >= 0.0 and box.y + box.height <= F64(down)
+  }
+}
+
+test "on an upright field, a tap and a key still send him where they point" {
+  tab = open_on_phone(390, 700)
+  tab.tap("Start work")
+  box = tab.bounding_box(css("#field"))
+  (x, y) = (box.width * 0.15, box.height * 0.85)
+  expect box.height > box.width
+  tab.finger_down(css("#field"), x, y)
+  tab.finger_up()
+  wait(3s)
+  expect tab.color_at(css(".action"), x + 4.0, y).a == 255
+  hold(tab, "up", 1s)
+  wait(1s)
+  expect tab.color_at(css(".action"), x + 2.0, y - box.height * 0.14).a == 255
+}
