@@ -10,11 +10,16 @@ pub data Lens { is_upright: Bool = false, pixels_per_unit: F64 = 1.0 }
 
 // For a field that's shown at this size, in the screen's own pixels.
 pub fn Lens.fitting(size: Vec) -> Lens {
-  Lens { is_upright: size.y > size.x, pixels_per_unit: max(size.x, size.y).clamp(100.0, most_pixels) / width }
+  Lens {
+    is_upright: size.y > size.x,
+    pixels_per_unit: max(size.x, size.y).clamp(100.0, most_pixels) / width,
+  }
 }
 
 // How far the field is turned clockwise, in radians.
-pub fn Lens.turn(self) -> F64 { if @is_upright { -tau / 4.0 } else { 0.0 } }
+pub fn Lens.turn(self) -> F64 {
+  if @is_upright { -tau / 4.0 } else { 0.0 }
+}
 
 pub fn Lens.canvas_size(self) -> Vec {
   (if @is_upright { vec(height, width) } else { vec(width, height) }) * @pixels_per_unit

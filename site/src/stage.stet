@@ -10,11 +10,13 @@ import ./rules/field { height, width }
 import ./rules/geometry { Vec, vec }
 
 pub var lens = Lens {}
+var is_measured = false
 
 fn watch_size(element: HTMLElement) {
   ResizeObserver(_ => {
     size = vec(F64(element.client_width), F64(element.client_height))
     @lens = Lens.fitting(size * window.device_pixel_ratio)
+    @is_measured = true
   }).observe(element)
 }
 
@@ -51,7 +53,6 @@ fn place_of(event: PointerEvent) -> Vec {
 pub view Stage() {
   // The canvases are replaced, and so painted again, whenever this changes.
   live version = "{game.day.name} {@lens.is_upright} {@lens.pixels_per_unit}"
-  live size = @lens.canvas_size().map(F64.round)
 
   <div
     id="field"
@@ -63,22 +64,26 @@ pub view Stage() {
     on.pointerup={controls.release_pointer(event.id)}
     on.pointercancel={controls.forget_pointer()}
   >
-    <canvas
-      class="scenery"
-      key={@version}
-      width={@size.x}
-      height={@size.y}
-      aria-hidden="true"
-      on.mount={paint_once(element)}
-    ></canvas>
-    <canvas
-      class="action"
-      key={@version}
-      width={@size.x}
-      height={@size.y}
-      role="img"
-      aria-label="The field"
-      on.mount={await keep_painted(element)}
-    ></canvas>
+    if @is_measured { <Canvases key={@version}/> }
   </div>
+}
+
+view Canvases() {
+  live size = @lens.canvas_size().map(F64.round)
+
+  <canvas
+    class="scenery"
+    width={@size.x}
+    height={@size.y}
+    aria-hidden="true"
+    on.mount={paint_once(element)}
+  ></canvas>
+  <canvas
+    class="action"
+    width={@size.x}
+    height={@size.y}
+    role="img"
+    aria-label="The field"
+    on.mount={await keep_painted(element)}
+  ></canvas>
 }

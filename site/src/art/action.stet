@@ -27,7 +27,10 @@ pub fn paint_action(brush: Brush, pasture: Pasture, turn: F64) {
   for sheep in pasture.flock { paint_sheep(brush, sheep, seconds) }
   head_shake = if pasture.is_biting() { (seconds * 38.0).sin() * 0.14 } else { 0.0 }
   paint_wolf(brush, pasture.wolf, pasture.wool.suit, head_shake)
-  for sheep in pasture.flock { paint_mood(brush, sheep.pose.place, pasture.mood_of(sheep), -turn) }
+  for sheep in pasture.flock {
+    paint_mood(brush, sheep.pose.place, pasture.mood_of(sheep), -turn)
+  }
+
   paint_dusk(brush, F64(daylight_ticks - pasture.ticks) * tick_seconds)
 }
 
