@@ -2,14 +2,16 @@
 import widgets/shortcuts { Command }
 import ./controls
 import ./game
+import ./sound
 
-pub type Shortcut = bite | keep_facing | pause | start_over
+pub type Shortcut = bite | keep_facing | pause | start_over | mute
 
 pub const all: List<Command<Shortcut>> = [
   Command { id: :bite, label: "Bite the thread", keys: "space" },
   Command { id: :keep_facing, label: "Keep facing, without holding Shift", keys: "f" },
   Command { id: :pause, label: "Pause, or go back to work", keys: "p" },
   Command { id: :start_over, label: "Start the field over", keys: "r" },
+  Command { id: :mute, label: "Turn the sound off or on", keys: "m" },
 ]
 
 var listener = shortcuts.Listener()
@@ -17,8 +19,8 @@ var listener = shortcuts.Listener()
 // While a card shows, Space belongs to its buttons.
 live available = match game.phase {
   :playing => all
-  :paused | :counted => all.filter(command => command.id is :pause | :start_over)
-  :briefing => []
+  :paused | :counted => all.filter(command => command.id is :pause | :start_over | :mute)
+  :briefing => all.filter(command => command.id == :mute)
 }
 
 pub fn press_key(event: KeyEvent) {
@@ -31,5 +33,6 @@ pub fn press_key(event: KeyEvent) {
     :keep_facing => controls.toggle_facing_lock()
     :pause => if game.phase == :paused { game.play() } else { game.pause() }
     :start_over => game.start_over()
+    :mute => sound.toggle()
   }
 }

@@ -3,7 +3,9 @@ import storage
 import ./controls
 import ./rules/album { Album }
 import ./rules/clock { tick_seconds }
+import ./rules/cues { Tally, cues_between }
 import ./rules/week { Day }
+import ./sound
 
 // After a longer gap between frames than this, the game slows down and doesn't jump ahead.
 const longest_frame_seconds = 0.2
@@ -57,7 +59,10 @@ pub fn count_heads() {
 // The day waits for his first step, so that there's time to look the field over.
 fn tick() {
   steering = controls.steering(@pasture.wolf.pose.place)
-  if @pasture.ticks > 0 or steering.heading.length() > 0.0 { @pasture.tick(steering) }
+  if @pasture.ticks == 0 and steering.heading.length() == 0.0 { return }
+  before = Tally.of(@pasture)
+  @pasture.tick(steering)
+  for cue in cues_between(before, Tally.of(@pasture)) { sound.play(cue) }
 }
 
 task run_day {

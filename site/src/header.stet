@@ -7,6 +7,7 @@ import ./awards_view { Badges }
 import ./game
 import ./help { Help }
 import ./rules/week { Day }
+import ./sound
 
 pub type Leaflet = album | help
 
@@ -24,6 +25,15 @@ pub view Header() {
       for day in Day.all { <DayButton day={day}/> }
     </nav>
     <div class="tools">
+      <button
+        class="icon"
+        aria-label="Sound"
+        data-tip="Sound"
+        aria-pressed={sound.is_on}
+        on.click={sound.toggle()}
+      >
+        <Icon name={if sound.is_on { icons.volume_2 } else { icons.volume_x }}/>
+      </button>
       <button class="icon" aria-label="Album" data-tip="Album" on.click={show(:album)}>
         <Icon name={icons.images}/>
       </button>

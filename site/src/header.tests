@@ -77,3 +77,13 @@ test "the help lists the keys, and they do nothing while it's open" {
   tab.click("Close")
   expect tab.is_visible("Tea break")
 }
+
+test "the sound stays off once it's been turned off" {
+  tab = open_game()
+  expect tab.attribute("Sound", "aria-pressed") == "true"
+  tab.click("Sound")
+  tab.reload()
+  expect tab.attribute("Sound", "aria-pressed") == "false"
+  tab.press("m")
+  expect tab.attribute("Sound", "aria-pressed") == "true"
+}
