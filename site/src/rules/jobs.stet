@@ -24,7 +24,7 @@ pub fn home_meadow() -> Job {
     tip: "Sheep follow wool. Trot past them, and lead them in through the gate.",
     targets: Targets { stitches: 200, seconds: 15 },
     field: Field {
-      pen: Pen { west: 700.0, north: 195.0, east: 920.0, south: 405.0, gate: :west },
+      pen: Pen { west: 700.0, north: 195.0, east: 930.0, south: 405.0, gate: :west },
       brambles: [
         circle(520.0, 215.0, 36.0),
         capsule(470.0, 455.0, 560.0, 425.0, 30.0),
@@ -46,7 +46,7 @@ pub fn long_hedge() -> Job {
     tip: "Cross where it's thinnest. Then bite the thread at once, before your rump shows.",
     targets: Targets { stitches: 150, seconds: 20 },
     field: Field {
-      pen: Pen { west: 700.0, north: 60.0, east: 920.0, south: 270.0, gate: :south },
+      pen: Pen { west: 700.0, north: 30.0, east: 930.0, south: 270.0, gate: :south },
       brambles: [
         capsule(440.0, 20.0, 470.0, 200.0, 36.0),
         capsule(470.0, 200.0, 430.0, 400.0, 20.0),
@@ -121,7 +121,7 @@ pub fn rams_walk() -> Job {
     tip: "Rams dawdle after wool, but they bolt from wolf. You can be tidy or you can be quick.",
     targets: Targets { stitches: 200, seconds: 30 },
     field: Field {
-      pen: Pen { west: 730.0, north: 50.0, east: 930.0, south: 250.0, gate: :south },
+      pen: Pen { west: 730.0, north: 30.0, east: 930.0, south: 250.0, gate: :south },
       brambles: [
         circle(70.0, 70.0, 34.0), circle(330.0, 405.0, 30.0), circle(640.0, 200.0, 30.0),
         circle(880.0, 540.0, 34.0),

@@ -1,7 +1,6 @@
-import ./field { clear_of }
-import ./geometry { from_angle }
+import ./field { boundary, clear_of, height, width }
+import ./geometry { distance, from_angle }
 import ./pen { gate_width }
-import ./geometry { distance }
 import ./suit { Suit }
 import ./wolf { Steering, wolf_radius }
 
@@ -14,6 +13,15 @@ test "each day begins with the pen empty, and everyone on open ground" {
     expect field.thorn_touching(start, wolf_radius) is none
     for sheep in pasture.flock {
       expect clear_of(field.barriers(), sheep.pose.place, sheep.breed.radius) == sheep.pose.place
+    }
+  }
+}
+
+test "no pen leaves a crack along the boundary, where a sheep could hide from him" {
+  for day in Day.all {
+    pen = day.job().field.pen
+    for from_edge in [pen.west, pen.north, width - pen.east, height - pen.south] {
+      expect from_edge - boundary <= 14.0 or from_edge - boundary >= 100.0
     }
   }
 }
