@@ -55,3 +55,26 @@ test "the ground is dark on the side that shows wolf, and the dark turns with hi
   expect color_of(tab, ".action", 215.0, 190.0).r < 120
   expect color_of(tab, ".action", 200.0, 490.0).r > 240
 }
+
+test "the wolf and his yarn are drawn from the stitches that each has" {
+  tab = open_game()
+  tab.click("Wednesday, 0 of 3 buttons")
+
+  // He stands at 70 and 300 facing east, with a woolly rump and bare flanks.
+  expect color_of(tab, ".action", 46.0, 300.0).r > 195
+  expect color_of(tab, ".action", 70.0, 290.0).r < 130
+
+  // The left flank's yarn runs from 334 and 80 to 520 and 140.
+  expect color_of(tab, ".action", 425.4, 109.5).r > 240 and is_solid_at(tab, 425.4, 109.5)
+  expect not is_solid_at(tab, 425.4, 125.0)
+
+  tab.click("Thursday, 0 of 3 buttons")
+  expect color_of(tab, ".action", 226.0, 80.0).r < 130
+  expect color_of(tab, ".action", 250.0, 70.0).r > 195
+  expect not is_solid_at(tab, 425.4, 109.5)
+}
+
+test "the page survives being clicked about at random" {
+  set_time_limit(120s)
+  open_game().run_random_steps(40)
+}

@@ -46,7 +46,11 @@ pub fn pause() {
 }
 
 pub fn bite() {
-  if @phase == :playing { @pasture.start_biting() }
+  if @phase != :playing { return }
+  @pasture.start_biting()
+
+  // The button is about to be disabled, and would then keep the keys from the page.
+  Window.focus("field")
 }
 
 pub fn count_heads() {

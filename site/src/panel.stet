@@ -67,7 +67,13 @@ view Buttons() {
   live can_bite = @is_playing and game.pasture.can_bite()
 
   <div class="buttons">
-    <button class.primary={@can_bite} disabled={not @can_bite} on.click={game.bite()}>
+    // A second finger doesn't make a click, so he bites as soon as the button is pressed.
+    <button
+      class.primary={@can_bite}
+      disabled={not @can_bite}
+      on.pointerdown={game.bite()}
+      on.click={game.bite()}
+    >
       <Icon name={icons.scissors}/>"Bite thread" <kbd aria-hidden="true">"Space"</kbd>
     </button>
     <button

@@ -93,3 +93,23 @@ test "the count rises as sheep come in, and falls as they follow him out" {
   send_wolf(tab, 560.0, 320.0, 4s)
   expect text_of(tab, ".penned") == "0 of 6"
 }
+
+test "the keys still work after a button has been clicked, and Space doesn't press it again" {
+  tab = start_monday()
+  snag_on_monday(tab)
+  tab.click("Keep facing")
+  tab.press("space")
+  expect tab.attribute("Keep facing", "aria-pressed") == "true" and tab.is_disabled("Bite thread")
+  wait(1s)
+  hold(tab, "up", 1s)
+  expect not is_solid_at(tab, 240.0, 545.0)
+}
+
+test "a second finger can bite while the first is still steering" {
+  tab = start_monday()
+  snag_on_monday(tab)
+  tab.finger_down(css("#field"), 300.0, 550.0)
+  tab.finger_down("Bite thread", 20.0, 10.0, finger: 2)
+  tab.finger_up(finger: 2)
+  expect tab.is_disabled("Bite thread")
+}

@@ -207,3 +207,45 @@ test "the sun sets after three minutes" {
   expect pasture.is_over() and not pasture.is_gate_shut()
   expect pasture.outcome() == Outcome { penned: 0, flock_size: 1, suit: Suit {}, seconds: 180 }
 }
+
+// Wool that has been pulled down to `suit`, with its yarn well away from the field.
+fn wool_worn_to(suit: Suit) -> Wool {
+  var wool = Wool()
+  for side in Side.all {
+    pulled = F64(50 - suit.stitches(side)) * 8.0 + 1.0
+    wool.unravel_along(side, [vec(-100.0, 0.0), vec(-100.0, pulled)])
+  }
+
+  wool
+}
+
+// The side that's seen from a bearing, in degrees clockwise from his nose. This is worked out apart
+// from the game's own way, as a check on it.
+table side_at(bearing: Int) -> Side? {
+  0..=42 or 318..=359 => :face
+  48..=132            => :right
+  138..=222           => :rump
+  228..=312           => :left
+  else                => none
+}
+
+type Degrees = Int where 0 <= it < 360
+type Gap = Int where 70 <= it <= 180
+
+test "a lone sheep sets off toward wool and away from wolf, whatever the suit and however he stands" (
+  suit: Suit,
+  heading: Degrees,
+  bearing: Degrees,
+  gap: Gap,
+  breed: Breed,
+) {
+  seen = side_at(bearing) else return
+  wolf = Pose { place: vec(400.0, 300.0), facing: from_angle(F64(heading).to_radians()) }
+  place = wolf.place + from_angle(F64(heading + bearing).to_radians()) * F64(gap)
+  var pasture =
+    Pasture(open_field, wolf, wool_worn_to(suit), [sheep_at(place.x, place.y, breed: breed)])
+  expect pasture.wool.suit == suit
+  pasture.walk(Vec.zero(), 0.2)
+  nearer_by = F64(gap) - distance(pasture.flock[0].pose.place, wolf.place)
+  expect if suit.stitches(seen) >= 26 { nearer_by > 1.0 } else { nearer_by < -1.0 }
+}
