@@ -461,7 +461,7 @@ h1 {
 
 /* On a small screen the field gets all the room, and the header and the cards lie over it. */
 
-@media (max-width: 56rem), (max-height: 38rem) {
+@media (max-width: 66rem), (max-height: 38rem) {
   .game > header {
     position: fixed;
     inset: 0 0 auto;
@@ -519,7 +519,7 @@ h1 {
   .sampler:not(.brief) { grid-template-columns: 1fr 1.7fr }
 }
 
-@media (max-width: 56rem) and (orientation: portrait) {
+@media (max-width: 66rem) and (orientation: portrait) {
   .game { grid-template-columns: calc(100vw - 1rem) }
 
   .week { order: 1; gap: 0; width: 100% }

@@ -13,7 +13,7 @@ fn open_on_phone(across: Int, down: Int) -> BrowserTab {
 }
 
 test "the field and every button fit a screen of any shape while he works" {
-  (across, down) = each((390, 700), (844, 390), (768, 1024), (1366, 640))
+  (across, down) = each((390, 700), (844, 390), (768, 1024), (920, 700), (1366, 640))
   tab = open_on_phone(across, down)
   expect not tab.overflows_horizontally(css("html"))
   expect not tab.overflows_horizontally(css(".week"))

@@ -28,7 +28,8 @@ pub fn paint_sheep(brush: Brush, sheep: Sheep, seconds: F64) {
       )
     }
 
-    dots(brush, "#cfd0cc", fleece + [vec(-15.0, 0.0)], 5.8)
+    dots(brush, "#cfd0cc", fleece, 5.8)
+    dot(brush, "#ffffff", vec(-15.5, 0.0), 3.4)
     dots(brush, "#ffffff", fleece.map(puff => puff * 0.92) + [vec(-2.0, 0.0), vec(3.0, 0.0)], 5.4)
     curve(brush, "#d8d8d2", 1.0, "M-6 -4a2.5 2.5 0 1 1 3 2M-1 5a2.5 2.5 0 1 1 3 -2")
     paint_sheep_head(brush, sheep)

@@ -21,7 +21,7 @@ pub fn home_meadow() -> Job {
   Job {
     title: "Home Meadow",
     note: "Welcome! We've never had a sheep apply before. Just walk the girls into the pen, and mind your coat on the brambles.",
-    tip: "Sheep follow wool. Trot past them, and lead them in through the gate.",
+    tip: "You're a wolf, but sheep follow wool. Trot past them, and lead them in through the gate.",
     targets: Targets { stitches: 200, seconds: 15 },
     field: Field {
       pen: Pen { west: 700.0, north: 195.0, east: 930.0, south: 405.0, gate: :west },
@@ -89,7 +89,7 @@ pub fn mill_pond() -> Job {
   Job {
     title: "The Mill Pond",
     note: "The lambs are out, and they startle at anything. By the way, there's something gray and bushy stuck to your behind.",
-    tip: "Your rump is bare. Keep facing the flock, and lead them by walking backward.",
+    tip: "Your rump is bare. Face the flock, use Keep facing, and lead them by walking backward.",
     targets: Targets { stitches: 150, seconds: 25 },
     field: Field {
       pen: Pen { west: 730.0, north: 360.0, east: 930.0, south: 570.0, gate: :north },
