@@ -1,0 +1,89 @@
+/* On a small screen the field gets all the room, and the header and the cards lie over it. */
+
+@media (max-width: 66rem), (max-height: 38rem) {
+  .game > header {
+    position: fixed;
+    inset: 0 0 auto;
+    z-index: 2;
+    flex-wrap: wrap;
+    gap: 0.1rem 0.5rem;
+    padding: 0.3rem 0.6rem;
+    background: var(--navy);
+  }
+
+  .game.playing > header, .buttons kbd { display: none }
+
+  .veil {
+    position: fixed;
+    z-index: 1;
+    padding-top: 3.6rem;
+    border-radius: 0;
+    background: rgb(24 36 44 / 0.7);
+  }
+
+  .sampler { padding: 1rem 1.25rem }
+
+  .words { gap: 0.4rem; font-size: 0.875rem }
+
+  .words button { font-size: 0.875rem }
+
+  .heads span { width: 1.7rem; height: 1.7rem; border-width: 3px }
+
+  .words h2 { font-size: 1.6rem }
+
+  .words blockquote { font-size: 1rem }
+
+  .game { gap: 0.4rem 0.6rem; padding: 0.3rem 0 }
+
+  .advice { font-size: 0.9rem; line-height: 1.15 }
+
+  .panel { gap: 0.35rem; padding: 0.6rem; outline: none }
+
+  .tallies dd { font-size: 1.4rem }
+
+  .tallies dt { font-size: 0.62rem }
+
+  .gauges { grid-template-columns: 1fr 1fr; gap: 0.2rem 0.6rem; font-size: 0.68rem }
+
+  .gauge { height: 12px }
+
+  .ledger b, .ledger i { font-size: 1rem }
+
+  .buttons { grid-template-columns: 1fr 1fr }
+
+  .buttons button { justify-content: center; gap: 0.25rem; padding-inline: 0; font-size: 0.8rem }
+
+  .game { --stage-width: min(100vw - var(--panel-width) - 1.5rem, (100dvh - 2.6rem) * 1.6) }
+
+  .sampler:not(.brief) { grid-template-columns: 1fr 1.7fr }
+}
+
+@media (max-width: 66rem) and (orientation: portrait) {
+  .game { grid-template-columns: calc(100vw - 1rem) }
+
+  .week { order: 1; gap: 0; width: 100% }
+
+  .week button { flex: 1; padding-inline: 0 }
+
+  .stage { width: min(100%, (100dvh - 14.6rem) / 1.6); margin: auto }
+
+  .canvases { aspect-ratio: 600 / 960 }
+
+  .veil { padding-top: 6.2rem }
+
+  .sampler:not(.brief) { grid-template-columns: 1fr; gap: 0.3rem }
+
+  .sampler .portrait { width: min(100%, 29dvh); margin: auto }
+
+  .panel { display: grid; grid-template-columns: 2fr 3fr; gap: 0.3rem 1rem; order: 1 }
+
+  .ledger { grid-area: 1 / 2; align-self: end }
+
+  .gauges, .buttons { grid-column: 1 / -1 }
+
+  .buttons { grid-template-columns: repeat(4, auto) }
+
+  .buttons svg { display: none }
+
+  .advice { min-height: 2.3em }
+}
