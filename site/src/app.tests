@@ -78,3 +78,29 @@ test "the page survives being clicked about at random" {
   set_time_limit(120s)
   open_game().run_random_steps(40)
 }
+
+test "a bare left flank darkens the ground to his left, and not to his right" {
+  tab = start_monday()
+  snag_on_monday(tab)
+  send_wolf(tab, 660.0, 545.0, 4s)
+  expect color_of(tab, ".action", 650.0, 400.0).r < 120
+  expect color_of(tab, ".action", 650.0, 590.0).r > 240
+}
+
+test "a heart shows over the one lamb that can see him on Sunday morning" {
+  tab = open_game()
+  tab.click("Sunday, 0 of 3 buttons")
+
+  // That lamb is at 154 and 459, and the next is at 150 and 510.
+  heart = color_of(tab, ".action", 154.5, 436.0)
+  expect heart.r > 220 and heart.g < 120 and heart.b > 120
+  expect not is_solid_at(tab, 150.0, 487.0)
+}
+
+test "each gauge is as full as its own side" {
+  tab = open_game()
+  tab.click("Thursday, 0 of 3 buttons")
+  expect tab.texts(css(".gauges .bare")) == ["Rump 0, wolf"]
+  expect tab.attribute(css(".bare .gauge div"), "style") == "width: 0%;"
+  expect tab.attribute(css(".gauges li:first-child .gauge div"), "style") == "width: 100%;"
+}

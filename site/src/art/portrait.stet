@@ -26,7 +26,9 @@ pub fn paint_portrait(brush: Brush, outcome: Outcome) {
   brush.clip()
   paint_backdrop(brush)
   for i in reverse 0..outcome.penned { paint_sitter(brush, seat(i)) }
-  placed(brush, throat, 0.0, 1.0, () => paint_figure(brush, outcome.suit, outcome.is_full_flock()))
+  // He smiles at the start of a day, and at the end of a good one.
+  is_pleased = outcome.seconds == 0 or outcome.is_full_flock()
+  placed(brush, throat, 0.0, 1.0, () => paint_figure(brush, outcome.suit, is_pleased))
   paint_loose_ends(brush, outcome.suit)
   paint_heap(brush, outcome.stitches_lost())
   brush.restore()

@@ -91,6 +91,8 @@ pub fn Pasture.tick(edit self, steering: Steering) {
   claim if old @is_over() { identical(self, old self) }
 
   if @is_over() { return }
+
+  // The gate's count is put aside while the sheep move, and goes on only if they're all still in.
   ticks_all_in = replace(edit @ticks_all_in, 0)
   @ticks += 1
   @move_wolf(if @is_biting() { Steering {} } else { steering })
