@@ -21,6 +21,7 @@ test "a full pen ends the day with a head count and a portrait, and leads on to 
   // He has his trousers, there's no heap, and the third pair of sheep is the last.
   expect is_pale_at(tab, 193.0, 333.0) and not is_pale_at(tab, 318.0, 366.0)
   expect is_pale_at(tab, 348.0, 259.0) and not is_pale_at(tab, 390.0, 245.0)
+  expect is_pale_at(tab, 102.0, 331.0)
   tab.press("enter")
   expect text_of(tab, ".sampler h2") == "The Long Hedge" and text_of(tab, ".penned") == "0 of 8"
 }
@@ -40,6 +41,9 @@ test "counting heads early shows who's missing, and what remains of the suit" {
   // His trousers and the left of his cardigan are in the heap, and he still has the right.
   expect not is_pale_at(tab, 193.0, 333.0) and is_pale_at(tab, 318.0, 366.0)
   expect not is_pale_at(tab, 260.0, 274.0) and is_pale_at(tab, 180.0, 274.0)
+
+  // Nobody was penned, so nobody sits with him.
+  expect not is_pale_at(tab, 102.0, 331.0)
   expect tab.is_focused("Try again") and tab.is_disabled("Count heads")
 }
 

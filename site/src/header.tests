@@ -20,6 +20,7 @@ test "a win outlasts a worse try and a reload, and he picks up on the next day" 
   win_monday(tab)
   tab.click("Try again")
   tab.click("Count heads")
+  expect tab.count(css(".goals li.won")) == 0
   tab.reload()
   expect text_of(tab, ".sampler h2") == "The Long Hedge"
   expect tab.is_visible("Monday, 3 of 3 buttons")

@@ -26,6 +26,7 @@ pub fn paint_portrait(brush: Brush, outcome: Outcome) {
   brush.clip()
   paint_backdrop(brush)
   for i in reverse 0..outcome.penned { paint_sitter(brush, seat(i)) }
+
   // He smiles at the start of a day, and at the end of a good one.
   is_pleased = outcome.seconds == 0 or outcome.is_full_flock()
   placed(brush, throat, 0.0, 1.0, () => paint_figure(brush, outcome.suit, is_pleased))
