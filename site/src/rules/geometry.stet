@@ -7,6 +7,14 @@ pub fn vec(x: F64, y: F64) -> Vec { vectors.vec2(x, y) }
 
 pub fn distance(a: Vec, b: Vec) -> F64 { (b - a).length() }
 
+// Claims measure by these two, which the game itself never calls. Rounding can only be bounded for
+// numbers of a known size, so they speak of a map that takes in every field with room to spare.
+pub spec fn is_on_map(place: Vec) -> Bool { place.x.abs() <= 2000.0 and place.y.abs() <= 2000.0 }
+
+pub spec fn squared_gap(a: Vec, b: Vec) -> F64 {
+  (a.x - b.x) * (a.x - b.x) + (a.y - b.y) * (a.y - b.y)
+}
+
 // This has a length of 1, or of 0 if the two points are the same.
 pub fn direction(from: Vec, to: Vec) -> Vec { (to - from).normalize_or_zero() }
 

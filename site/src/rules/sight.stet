@@ -1,5 +1,5 @@
 // What a sheep sees of the wolf, and which way that sends it.
-import ./geometry { Vec }
+import ./geometry { Vec, is_on_map, squared_gap, vec }
 import ./suit { Side, Suit }
 
 pub const sight_range = 190.0
@@ -16,6 +16,26 @@ pub fn Pose.side_toward(self, place: Vec) -> Side {
   quarter(ahead: @facing.dot(offset), to_right: @facing.cross(offset))
 }
 
+// A sheep sees the side of him that's nearest to it.
+pub proof fn the_nearest_side_is_seen(wolf: Pose, place: Vec, other: Side) {
+  require is_on_map(wolf.place), is_on_map(place)
+  require wolf.facing.x.abs() <= 1.001, wolf.facing.y.abs() <= 1.001
+
+  spec seen = wolf.side_toward(place)
+  claim squared_gap(place, beside(wolf, seen)) <= squared_gap(place, beside(wolf, other)) + 0.001
+}
+
+// One step out from one of his sides. When he faces east, his left is to the north.
+spec fn beside(wolf: Pose, side: Side) -> Vec {
+  (x, y, east, south) = (wolf.place.x, wolf.place.y, wolf.facing.x, wolf.facing.y)
+  match side {
+    :face => vec(x + east, y + south)
+    :rump => vec(x - east, y - south)
+    :left => vec(x + south, y - east)
+    :right => vec(x - south, y + east)
+  }
+}
+
 fn quarter(ahead: F64, to_right: F64) -> Side {
   claim if ahead > to_right.abs() { result == :face }
   claim if -ahead > to_right.abs() { result == :rump }
@@ -30,6 +50,12 @@ fn quarter(ahead: F64, to_right: F64) -> Side {
 }
 
 pub fn Pose.is_seen_from(self, place: Vec) -> Bool {
+  // The range is written out, so that a slip in the constant can't change the claim.
+  claim if is_on_map(@place) and is_on_map(place) {
+    gap = squared_gap(place, @place).sqrt()
+    if result { gap <= 190.001 } else { gap >= 189.999 }
+  }
+
   (place - @place).length_squared() <= sight_range * sight_range
 }
 

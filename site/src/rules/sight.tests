@@ -1,4 +1,4 @@
-import ./geometry { vec }
+import ./geometry { from_angle }
 
 // He faces east, so his left is to the north, which is up the screen.
 const eastward = Pose { place: vec(400.0, 300.0), facing: vec(1.0, 0.0) }
@@ -49,4 +49,18 @@ test "turning around shows every sheep the opposite side" (x: i8, y: i8, degrees
   turned = Pose { ..wolf, facing: -wolf.facing }
   sheep = wolf.place + vec(F64(x), F64(y))
   expect turned.side_toward(sheep) == opposite(wolf.side_toward(sheep))
+}
+
+test "his range is a circle, and the quarters meet on its diagonals, however he stands" {
+  for heading in 0..360 by 7 {
+    wolf = Pose { ..eastward, facing: from_angle(F64(heading).to_radians()) }
+    for (side, middle) in [(Side.face, 0), (Side.right, 90), (Side.rump, 180), (Side.left, 270)] {
+      for off in [-44.9, 0.0, 44.9] {
+        way = from_angle((F64(heading + middle) + off).to_radians())
+        expect wolf.side_toward(wolf.place + way * 100.0) == side
+        expect wolf.is_seen_from(wolf.place + way * 189.9)
+        expect not wolf.is_seen_from(wolf.place + way * 190.1)
+      }
+    }
+  }
 }
