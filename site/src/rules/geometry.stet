@@ -7,12 +7,31 @@ pub fn vec(x: F64, y: F64) -> Vec { vectors.vec2(x, y) }
 
 pub fn distance(a: Vec, b: Vec) -> F64 { (b - a).length() }
 
-// Claims measure by these two, which the game itself never calls. Rounding can only be bounded for
+// Claims measure by these, which the game itself never calls. Rounding can only be bounded for
 // numbers of a known size, so they speak of a map that takes in every field with room to spare.
 pub spec fn is_on_map(place: Vec) -> Bool { place.x.abs() <= 2000.0 and place.y.abs() <= 2000.0 }
 
 pub spec fn squared_gap(a: Vec, b: Vec) -> F64 {
   (a.x - b.x) * (a.x - b.x) + (a.y - b.y) * (a.y - b.y)
+}
+
+// Whether a velocity goes straight along `way`, and is no slower than `slowest`.
+pub spec fn runs_along(velocity: Vec, way: Vec, slowest: F64) -> Bool {
+  opaque
+
+  velocity.dot(way) / way.length() >= slowest - 0.001
+    and (velocity.cross(way) / way.length()).abs() <= 0.001
+}
+
+pub proof fn scaling_keeps_the_way(way: Vec, speed: F64, slowest: F64) {
+  require way.x.abs() <= 4001.0, way.y.abs() <= 4001.0, way.length() >= 0.5
+  require 0.0 <= slowest <= speed <= 1000.0
+
+  spec velocity = way.normalize_or_zero() * speed
+  claim runs_along(velocity, way, slowest)
+
+  prove (velocity.dot(way) / way.length() - speed).abs() <= 0.0001
+  prove (velocity.cross(way) / way.length()).abs() <= 0.0001
 }
 
 // This has a length of 1, or of 0 if the two points are the same.

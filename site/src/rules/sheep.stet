@@ -1,7 +1,9 @@
 // How a sheep makes up its mind where to go. Speeds are in units a second.
 import ./clock { tick_seconds }
 import ./field { boundary, height, width }
-import ./geometry { Vec, direction, distance, from_angle, limited, vec }
+import ./geometry {
+  Vec, direction, distance, from_angle, is_on_map, limited, scaling_keeps_the_way, runs_along, vec,
+}
 import ./sight { Mood, Pose, mood_at, reaction, sight_range }
 import ./suit { Suit }
 
@@ -20,13 +22,41 @@ const wall_shyness_range = 62.0
 
 pub data Sheep { pose: Pose, breed: Breed = :ewe, velocity: Vec = Vec.zero() }
 
+// The rule of the game, said of a velocity. A sheep that sees wolf runs straight away from him. One
+// that sees wool never backs away, and comes straight to him unless it's already at his heels.
+pub spec fn answers_the_seen_side(velocity: Vec, place: Vec, wolf: Pose, suit: Suit) -> Bool {
+  gap = (wolf.place - place).length()
+  if not (is_on_map(place) and is_on_map(wolf.place) and 1.0 <= gap <= 189.99) { return true }
+  if suit.stitches(wolf.side_toward(place)) <= 25 {
+    runs_along(velocity, place - wolf.place, 40.0)
+  } else {
+    runs_along(velocity, wolf.place - place, slowest_following(gap))
+  }
+}
+
+spec fn slowest_following(gap: F64) -> F64 {
+  if gap >= 82.0 { 30.0 } else if gap >= 55.0 { 3.0 } else { 0.0 }
+}
+
 // The velocity that the sight of the wolf gives it, which is none if it can't see him.
 pub fn Sheep.urge(self, wolf: Pose, suit: Suit) -> Vec {
+  claim answers_the_seen_side(result, @pose.place, wolf, suit)
+  claim if not wolf.is_seen_from(@pose.place) { result == Vec.zero() }
+
   gap = distance(@pose.place, wolf.place)
   speed = match mood_at(@pose.place, wolf, suit) {
     :following => @breed.following_speed * ((gap - polite_distance) / 30.0).clamp(0.0, 1.0)
     :fleeing => @breed.fleeing_speed * (1.35 - gap / sight_range).clamp(0.0, 1.0)
     :grazing => 0.0
+  }
+
+  proof if is_on_map(@pose.place) and is_on_map(wolf.place) and 1.0 <= gap <= 189.99 {
+    prove wolf.is_seen_from(@pose.place)
+    if suit.is_woolly(wolf.side_toward(@pose.place)) {
+      scaling_keeps_the_way(wolf.place - @pose.place, speed, slowest_following(gap))
+    } else {
+      scaling_keeps_the_way(@pose.place - wolf.place, speed, 40.0)
+    }
   }
 
   reaction(@pose.place, wolf, suit).normalize_or_zero() * speed
