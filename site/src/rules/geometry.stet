@@ -34,10 +34,33 @@ pub proof fn scaling_keeps_the_way(way: Vec, speed: F64, slowest: F64) {
   prove (velocity.cross(way) / way.length()).abs() <= 0.0001
 }
 
+pub proof fn adding_zeros_keeps_the_way(velocity: Vec, first: Vec, second: Vec) {
+  require first == Vec.zero(), second == Vec.zero()
+
+  claim every way: Vec {
+    every slowest: F64 {
+      if runs_along(velocity, way, slowest) { runs_along(velocity + first + second, way, slowest) }
+    }
+  }
+}
+
 // This has a length of 1, or of 0 if the two points are the same.
-pub fn direction(from: Vec, to: Vec) -> Vec { (to - from).normalize_or_zero() }
+pub fn direction(from: Vec, to: Vec) -> Vec {
+  claim if is_on_map(from) and identical(from, to) { result == Vec.zero() }
+
+  (to - from).normalize_or_zero()
+}
 
 pub fn limited(vector: Vec, length: F64) -> Vec {
+  claim if vector.length() <= length { identical(result, vector) }
+  claim if is_on_map(vector) and 1.0 <= length <= 1000.0 and vector.length() > length {
+    runs_along(result, vector, length) and result.length() <= length + 0.001
+  }
+
+  proof if is_on_map(vector) and 1.0 <= length <= 1000.0 and vector.length() > length {
+    scaling_keeps_the_way(vector, length, length)
+  }
+
   if vector.length() > length { vector.normalize_or_zero() * length } else { vector }
 }
 

@@ -1,10 +1,14 @@
 // One day's work in progress: a field, and everything that moves in it.
 import ./clock { tick_seconds, ticks_per_second }
 import ./field { Field, clear_of }
-import ./geometry { Capsule, Vec, direction, distance, from_angle, limited }
+import ./geometry {
+  Capsule, Vec, adding_zeros_keeps_the_way, direction, distance, from_angle, limited,
+}
 import ./outcome { Outcome }
-import ./sheep { Sheep, amble }
+import ./pen { Pen }
+import ./sheep { Sheep, amble, answers_the_seen_side }
 import ./sight { Mood, Pose, mood_at }
+import ./suit { Suit }
 import ./wolf { Steering, Wolf, wolf_radius }
 import ./wool { Wool }
 
@@ -85,10 +89,37 @@ pub fn Pasture.start_biting(edit self) {
   if @can_bite() { @biting_ticks_left = ticks_to_bite }
 }
 
+// What the flock has to go by, which doesn't change while the sheep take their turns.
+spec data Scene { wolf: Pose, suit: Suit, pen: Pen }
+
+spec fn Pasture.scene(self) -> Scene {
+  Scene { wolf: @wolf.pose, suit: @wool.suit, pen: @field.pen }
+}
+
+// The wish of a sheep that can see him. Being in the pen makes no difference to its urge.
+spec fn Scene.wish_in_sight(self, sheep: Sheep, crowd: [Sheep]) -> Vec {
+  mood = mood_at(sheep.pose.place, @wolf, @suit)
+  is_shy = mood == :fleeing and not @pen.holds(sheep.pose.place)
+  shyness = if is_shy { sheep.shy_from_boundary() } else { Vec.zero() }
+  sheep.urge(@wolf, @suit) + sheep.jostle(crowd, mood) + shyness
+}
+
+spec fn Scene.has_steered(self, before: Sheep, after: Sheep, crowd: [Sheep]) -> Bool {
+  opaque
+
+  not @wolf.is_seen_from(before.pose.place)
+    or identical(after.velocity, before.eased_toward(@wish_in_sight(before, crowd)))
+}
+
 pub fn Pasture.tick(edit self, steering: Steering) {
   // Whatever else he is, he's an honest shepherd, and no sheep goes missing.
   claim @flock.size == old @flock.size
   claim if old @is_over() { identical(self, old self) }
+
+  // Every sheep that can see him reacts, on every tick. Those before it in the flock have moved.
+  claim old @is_over() or every i, sheep in old @flock {
+    @scene().has_steered(sheep, @flock[i], @flock[..i] + (old @flock)[i..])
+  }
 
   if @is_over() { return }
 
@@ -101,7 +132,17 @@ pub fn Pasture.tick(edit self, steering: Steering) {
     if not @is_biting() { @wool.bite_thread() }
   }
 
-  for number in 0..@flock.size { @move_sheep(number) }
+  spec scene = @scene()
+  for number in 0..@flock.size {
+    invariant identical(@scene(), scene) and @flock.size == old @flock.size and @ticks_all_in == 0
+    invariant every i in number..@flock.size { identical(@flock[i], (old @flock)[i]) }
+    invariant every i in 0..number {
+      scene.has_steered((old @flock)[i], @flock[i], @flock[..i] + (old @flock)[i..])
+    }
+
+    @move_sheep(number)
+  }
+
   if @head_count() == @flock.size { @ticks_all_in = ticks_all_in + 1 }
 }
 
@@ -131,6 +172,12 @@ fn Pasture.tangle_on(edit self, thorn: Vec) {
 
 fn Pasture.move_sheep(edit self, number: Int) {
   proved require @ticks_all_in == 0
+  proved require 0 <= number < @flock.size
+
+  claim @scene().has_steered(old @flock[number], @flock[number], old @flock)
+  claim every i, other in old @flock { i == number or identical(@flock[i], other) }
+  claim @wool.suit == old @wool.suit and @flock.size == old @flock.size
+  claim identical(self, Pasture { ..old self, flock: @flock, wool: @wool })
 
   var sheep = @flock[number]
   mood = @mood_of(sheep)
@@ -151,6 +198,16 @@ fn Pasture.move_sheep(edit self, number: Int) {
 
 // The velocity that a sheep would choose, if nothing were in its way.
 fn Pasture.wish_of(self, sheep: Sheep, number: Int) -> Vec {
+  spec sees_him = @wolf.pose.is_seen_from(sheep.pose.place)
+  claim if sees_him { identical(result, @scene().wish_in_sight(sheep, @flock)) }
+
+  // Only other sheep and the boundary wall can take its mind off him.
+  spec is_undisturbed =
+    sheep.has_room_in(@flock) and (sheep.is_in_the_open() or @field.pen.holds(sheep.pose.place))
+  claim if sees_him and is_undisturbed {
+    answers_the_seen_side(result, sheep.pose.place, @wolf.pose, @wool.suit)
+  }
+
   (place, mood) = (sheep.pose.place, @mood_of(sheep))
   is_penned = @field.pen.holds(place)
   own_way = if mood != :grazing {
@@ -162,5 +219,9 @@ fn Pasture.wish_of(self, sheep: Sheep, number: Int) -> Vec {
   }
 
   shyness = if is_penned or mood == :following { Vec.zero() } else { sheep.shy_from_boundary() }
+  proof if sees_him and is_undisturbed {
+    adding_zeros_keeps_the_way(own_way, sheep.jostle(@flock, mood), shyness)
+  }
+
   own_way + sheep.jostle(@flock, mood) + shyness
 }

@@ -249,3 +249,44 @@ test "a lone sheep sets off toward wool and away from wolf, whatever the suit an
   nearer_by = F64(gap) - distance(pasture.flock[0].pose.place, wolf.place)
   expect if suit.stitches(seen) >= 26 { nearer_by > 1.0 } else { nearer_by < -1.0 }
 }
+
+// How much nearer to a wolf who stands still the first of the flock gets, in a fifth of a second.
+fn approach(wolf: Pose, suit: Suit, flock: [Sheep]) -> F64 {
+  var pasture = Pasture(open_field, wolf, wool_worn_to(suit), flock.list())
+  pasture.walk(Vec.zero(), 0.2)
+  distance(flock[0].pose.place, wolf.place) - distance(pasture.flock[0].pose.place, wolf.place)
+}
+
+test "a sheep in the pen still flees wolf and follows wool, even over the rails" {
+  for breed in Breed.all {
+    for wolf_place in [vec(740.0, 300.0), vec(620.0, 300.0), vec(800.0, 160.0)] {
+      penned = sheep_at(800.0, 300.0, breed: breed)
+      wolf = Pose { place: wolf_place, facing: direction(wolf_place, penned.pose.place) }
+      expect approach(wolf, Suit { face: 25 }, [penned]) < -3.0
+      expect approach(wolf, Suit { face: 26, left: 0, right: 0, rump: 0 }, [penned]) > 0.5
+    }
+  }
+}
+
+test "a sheep flees from right under his nose, and from the edge of its sight" {
+  for breed in Breed.all {
+    for gap in [35.0, 189.0] {
+      sheep = sheep_at(start.place.x + gap, 300.0, breed: breed)
+      expect approach(start, Suit { face: 0 }, [sheep]) < -0.9
+    }
+  }
+}
+
+test "the pull of the flock never draws a frightened sheep back toward him" {
+  straggler = sheep_at(280.0, 300.0)
+  flock = List.filled_by(15, i => sheep_at(170.0 + 33.0 * F64(i / 5), 234.0 + 33.0 * F64(i % 5)))
+  expect approach(start, Suit { face: 0, left: 0, right: 0 }, [straggler].list() + flock) < -2.0
+}
+
+test "sheep that are pressed together move apart, and one by the boundary steps away from it" {
+  flock = [sheep_at(500.0, 100.0), sheep_at(510.0, 100.0), sheep_at(500.0, 570.0)]
+  var pasture = Pasture(open_field, start, Wool(), flock.list())
+  pasture.walk(Vec.zero(), 2.0)
+  expect distance(pasture.flock[0].pose.place, pasture.flock[1].pose.place) > 26.0
+  expect pasture.flock[2].pose.place.y < 545.0
+}

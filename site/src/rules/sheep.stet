@@ -69,12 +69,31 @@ pub fn amble(number: Int, seconds: F64) -> Vec {
   from_angle(phase.floor() * 2.4 + F64(number) * 1.9) * ambling_speed
 }
 
+// Whether every other sheep is too far off to matter.
+pub spec fn Sheep.has_room_in(self, flock: [Sheep]) -> Bool {
+  is_on_map(@pose.place) and every other in flock {
+    identical(other.pose.place, @pose.place)
+      or 161.0 <= distance(other.pose.place, @pose.place) <= 6000.0
+  }
+}
+
 // Sheep don't like to be pressed together. One that's running also leans toward the others.
 pub fn Sheep.jostle(self, flock: [Sheep], mood: Mood) -> Vec {
+  claim if @has_room_in(flock) { result == Vec.zero() }
+
   var apart = Vec.zero(), together = Vec.zero()
   for other in flock {
+    invariant if @has_room_in(flock) { apart == Vec.zero() and together == Vec.zero() }
+
     away = direction(other.pose.place, @pose.place)
     gap = distance(other.pose.place, @pose.place) - @breed.radius - other.breed.radius
+    prove 10.0 <= @breed.radius <= 15.0 and 10.0 <= other.breed.radius <= 15.0
+    prove if 161.0 <= distance(other.pose.place, @pose.place) <= 6000.0 { gap >= 130.0 }
+    prove if is_on_map(@pose.place) and identical(other.pose.place, @pose.place) {
+      -31.0 <= gap <= 0.0
+    }
+
+    prove if @has_room_in(flock) { gap >= 130.0 or (away == Vec.zero() and -31.0 <= gap <= 0.0) }
     if gap < 6.0 { apart += away * (6.0 - gap) * 11.0 }
     if mood == :fleeing and 14.0 < gap < 130.0 { together -= away * 9.0 }
   }
@@ -82,16 +101,29 @@ pub fn Sheep.jostle(self, flock: [Sheep], mood: Mood) -> Vec {
   apart + limited(together, 24.0)
 }
 
+pub spec fn Sheep.is_in_the_open(self) -> Bool {
+  80.0 <= @pose.place.x <= 880.0 and 80.0 <= @pose.place.y <= 520.0
+}
+
 // It keeps off the boundary wall when it can, which leaves a wolf room to get behind it.
 pub fn Sheep.shy_from_boundary(self) -> Vec {
+  claim if @is_in_the_open() { result == Vec.zero() }
+
   (x, y) = (@pose.place.x, @pose.place.y)
   vec(shyness(x) - shyness(width - x), shyness(y) - shyness(height - y))
 }
 
 fn shyness(from_edge: F64) -> F64 { max(0.0, boundary + wall_shyness_range - from_edge) * 1.1 }
 
+// Its velocity after one tick of wanting another: about a ninth of the way there.
+pub spec fn Sheep.eased_toward(self, wanted: Vec) -> Vec {
+  @velocity.mix(limited(wanted, @breed.fleeing_speed), 7.0 * tick_seconds)
+}
+
 // Eases toward the velocity that it wants, and turns to face the way that it's going.
 pub fn Sheep.steer(edit self, wanted: Vec) {
+  claim identical(@velocity, (old self).eased_toward(wanted))
+
   @velocity = @velocity.mix(limited(wanted, @breed.fleeing_speed), 7.0 * tick_seconds)
   if @velocity.length() > 8.0 { @look_along(@velocity) }
 }

@@ -67,3 +67,57 @@ test "however he runs about, sheep pass no wall, and enter or leave the pen only
     }
   }
 }
+
+// Plays the lunges on a day's field, and shows `check` the pasture before and after each tick.
+fn play(day: Day, lunges: [Lunge], check: fn(Pasture, Pasture)) {
+  var pasture = day.job().begin()
+  for lunge in lunges {
+    if lunge.bites { pasture.start_biting() }
+    for _ in 0..Int(lunge.ticks) {
+      if pasture.is_over() { return }
+      before = copy pasture
+      pasture.tick(lunge.steering(pasture))
+      check(before, pasture)
+    }
+  }
+}
+
+// The proofs about what a sheep sees take these for granted.
+test "however he runs about, everyone stays on the field, and he faces one way or another" (
+  day: Day,
+  lunges: [Lunge; 10],
+) {
+  play(day, lunges, (_, now) => {
+    expect now.wolf.pose.facing.length().is_near(1.0, 0.000001)
+    for place in now.flock.map(sheep => sheep.pose.place) + [now.wolf.pose.place] {
+      expect 16.0 < place.x < 944.0 and 16.0 < place.y < 584.0
+    }
+  })
+}
+
+// Whether a sheep is a step or more from the wolf, the yarn, the barriers and the boundary.
+fn has_a_clear_way(pasture: Pasture, sheep: Sheep) -> Bool {
+  (place, reach) = (sheep.pose.place, sheep.breed.radius + 6.0)
+  distance(place, pasture.wolf.pose.place) > wolf_radius + reach + 3.0
+    and 16.0 + reach < place.x < 944.0 - reach
+    and 16.0 + reach < place.y < 584.0 - reach
+    and pasture.field.barriers().all(barrier => barrier.gap_to(place) > reach)
+    and pasture.wool.ground.all(
+      stitch => stitch.wear >= 1.0 or distance(place, stitch.to) > reach + 8.0
+    )
+}
+
+// The proof that a sheep reacts stops at its velocity, and this carries on from there.
+test "however he runs about, a sheep with nothing in its way goes where its velocity takes it" (
+  day: Day,
+  lunges: [Lunge; 10],
+) {
+  play(day, lunges, (before, now) => {
+    if now.wool.ground.size > before.wool.ground.size { return }
+    for i, sheep in before.flock {
+      if not has_a_clear_way(before, sheep) { continue }
+      step = now.flock[i].pose.place - sheep.pose.place
+      expect distance(step, now.flock[i].velocity / 60.0) < 0.000001
+    }
+  })
+}
