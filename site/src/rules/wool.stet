@@ -79,6 +79,9 @@ fn Wool.lay_stitch_toward(edit self, place: Vec) {
 
 // Where the yarn leaves a sheep that tries to stand at `place`.
 pub fn Wool.hold_back(self, place: Vec, radius: F64) -> Vec {
+  // Yarn that has snapped is no fence.
+  claim if every stitch in @ground { stitch.wear >= 1.0 } { identical(result, place) }
+
   var held = place
   for stitch in @ground {
     is_near = (stitch.to - held).length_squared() < (radius + stitch_length).powi(2)
