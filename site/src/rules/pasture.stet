@@ -8,7 +8,7 @@ import ./outcome { Outcome }
 import ./pen { Pen }
 import ./sheep { Sheep, amble, answers_the_seen_side }
 import ./sight { Mood, Pose, mood_at }
-import ./suit { Suit }
+import ./suit { Side, Suit }
 import ./wolf { Steering, Wolf, wolf_radius }
 import ./wool { Wool }
 
@@ -121,6 +121,13 @@ pub fn Pasture.tick(edit self, steering: Steering) {
     @scene().has_steered(sheep, @flock[i], @flock[..i] + (old @flock)[i..])
   }
 
+  // The suit isn't knitted up again during a day, and it only comes apart by a thorn or a thread.
+  claim @wool.has_only_unraveled_since(old @wool)
+  claim if old @wool.thread is none
+      and @field.thorn_touching(old @wolf.pose.place, wolf_radius) is none {
+    @wool.suit == old @wool.suit
+  }
+
   if @is_over() { return }
 
   // The gate's count is put aside while the sheep move, and goes on only if they're all still in.
@@ -135,6 +142,7 @@ pub fn Pasture.tick(edit self, steering: Steering) {
   spec scene = @scene()
   for number in 0..@flock.size {
     invariant identical(@scene(), scene) and @flock.size == old @flock.size and @ticks_all_in == 0
+    invariant @wool.has_only_unraveled_since(old @wool)
     invariant every i in number..@flock.size { identical(@flock[i], (old @flock)[i]) }
     invariant every i in 0..number {
       scene.has_steered((old @flock)[i], @flock[i], @flock[..i] + (old @flock)[i..])
@@ -165,6 +173,12 @@ fn Pasture.move_wolf(edit self, steering: Steering) {
 
 // Among thorns the yarn comes away in loops, so each step there costs about three times as much.
 fn Pasture.tangle_on(edit self, thorn: Vec) {
+  // A thorn takes the side that's turned to it, and no other until that one is bare.
+  spec caught = (old @wolf).pose.side_toward(thorn)
+  claim @wool.suit.stitches(caught) == 0 or every side: Side {
+    side == caught or @wool.suit.stitches(side) == (old @wool.suit).stitches(side)
+  }
+
   wolf = @wolf.pose
   @wool.snag(wolf.side_toward(thorn), wolf.place + direction(wolf.place, thorn) * wolf_radius)
   @wool.pull_to(wolf.place + from_angle(@wolf.distance_walked / 4.0) * 14.0)
@@ -177,6 +191,7 @@ fn Pasture.move_sheep(edit self, number: Int) {
   claim @scene().has_steered(old @flock[number], @flock[number], old @flock)
   claim every i, other in old @flock { i == number or identical(@flock[i], other) }
   claim @wool.suit == old @wool.suit and @flock.size == old @flock.size
+  claim @wool.has_only_unraveled_since(old @wool)
   claim identical(self, Pasture { ..old self, flock: @flock, wool: @wool })
 
   var sheep = @flock[number]

@@ -68,6 +68,39 @@ test "a bramble catches the side that brushes it, and pulls it out behind him" {
   expect distance(laid[laid.size - 1].to, pasture.wolf.pose.place) < 8.0
 }
 
+test "each side is caught by a thorn that's beside it, even when he sidles" (side: Side) {
+  facing = match side {
+    :face => vec(0.0, -1.0)
+    :rump => vec(0.0, 1.0)
+    :left => east
+    :right => west
+  }
+
+  field = Field { ..open_field, brambles: [circle(160.0, 255.0, 30.0)] }
+  var pasture = Pasture(field, Pose { ..start, facing }, Wool(), [sheep_at(850.0, 520.0)])
+  pasture.walk(east, 2.0, is_sidling: true)
+  expect pasture.wool.ground.size > 15
+  expect pasture.wool.suit.stitches(side) == 50 - pasture.wool.ground.size
+}
+
+test "a big bramble catches him though the heart of a small one is nearer" {
+  brambles = [circle(100.0, 340.0, 10.0), circle(100.0, 230.0, 60.0)]
+  var pasture = pasture_in(Field { ..open_field, brambles: brambles.list() })
+  pasture.walk(east, 0.1)
+  expect pasture.wool.thread?.side == :left
+}
+
+test "he can bite himself free among thorns, and they leave him be until he moves" {
+  var pasture = pasture_in(Field { ..open_field, brambles: [circle(160.0, 300.0, 30.0)] })
+  pasture.walk(east, 0.3)
+  expect pasture.can_bite()
+  pasture.start_biting()
+  pasture.walk(Vec.zero(), 2.0)
+  expect pasture.wool.thread is none
+  pasture.walk(east, 0.1)
+  expect pasture.wool.thread is not none
+}
+
 test "straight through a hedge, it has his hood on the way in and his rump on the way out" {
   hedge = capsule(200.0, 0.0, 200.0, 600.0, 25.0)
   var pasture = pasture_in(Field { ..open_field, brambles: [hedge] })

@@ -24,6 +24,15 @@ pub type Wool {
 }
   claim @suit.total() + @ground.size == original_stitches
 
+// No stitch has gone back on the suit, and none on the ground has been moved or picked up.
+pub spec fn Wool.has_only_unraveled_since(self, before: Wool) -> Bool {
+  (every side: Side { @suit.stitches(side) <= before.suit.stitches(side) })
+    and @ground.size >= before.ground.size
+    and every i, laid in before.ground {
+      identical(@ground[i].from, laid.from) and identical(@ground[i].to, laid.to)
+    }
+}
+
 pub fn Wool.new() -> Wool {
   claim result.ground.is_empty() and result.thread is none
 
@@ -33,6 +42,7 @@ pub fn Wool.new() -> Wool {
 // A thorn catches one side. If a thread is already running, it now runs from that side.
 pub fn Wool.snag(edit self, side: Side, thorn: Vec) {
   claim @suit == old @suit
+  claim if @suit.stitches(side) > 0 { @thread?.side == side }
 
   caught = @suit.side_to_unravel(side) else return
   @thread = Thread { side: caught, end: @thread?.end else thorn }
@@ -47,9 +57,23 @@ pub fn Wool.bite_thread(edit self) {
 // Lays yarn, a stitch at a time, until the thread reaches `place` or the suit has run out.
 pub fn Wool.pull_to(edit self, place: Vec) {
   claim if old @thread is none { identical(self, old self) }
-  claim every side: Side { @suit.stitches(side) <= (old @suit).stitches(side) }
+  claim @has_only_unraveled_since(old self)
+
+  // The other sides lose nothing until the one that was caught is bare.
+  claim if old @thread is some(caught) and @suit.stitches(caught.side) > 0 {
+    every side: Side {
+      side == caught.side or @suit.stitches(side) == (old @suit).stitches(side)
+    }
+  }
 
   while @thread is some(thread) and distance(thread.end, place) >= stitch_length {
+    invariant @has_only_unraveled_since(old self)
+    invariant if old @thread is some(caught) and @suit.stitches(caught.side) > 0 {
+      @thread?.side == caught.side and every side: Side {
+        side == caught.side or @suit.stitches(side) == (old @suit).stitches(side)
+      }
+    }
+
     @lay_stitch_toward(place)
   }
 }
@@ -95,7 +119,7 @@ pub fn Wool.hold_back(self, place: Vec, radius: F64) -> Vec {
 
 // Wears the yarn around `place`. Yarn that has snapped still lies on the ground, and still counts.
 pub fn Wool.strain(edit self, place: Vec, wear: F64) {
-  claim @suit == old @suit
+  claim @suit == old @suit and @has_only_unraveled_since(old self)
 
   for edit stitch in @ground {
     if distance(stitch.from.mix(stitch.to, 0.5), place) < strain_reach { stitch.wear += wear }
