@@ -65,11 +65,17 @@ pub fn Pasture.head_count(self) -> Size {
 
 pub fn Pasture.is_gate_shut(self) -> Bool {
   claim if result { @head_count() == @flock.size }
+  claim result == (@ticks_all_in >= 90)
 
   @ticks_all_in >= ticks_to_shut_gate
 }
 
-pub fn Pasture.is_over(self) -> Bool { @is_gate_shut() or @ticks >= daylight_ticks }
+pub fn Pasture.is_over(self) -> Bool {
+  // A day ends by itself only with a full pen or at sunset, and it always ends then.
+  claim result == (@ticks_all_in >= 90 or @ticks >= 10_800)
+
+  @is_gate_shut() or @ticks >= daylight_ticks
+}
 
 pub fn Pasture.seconds(self) -> Size { Size(@ticks / ticks_per_second) }
 
@@ -77,6 +83,7 @@ pub fn Pasture.outcome(self) -> Outcome {
   claim result.penned == @flock.count(sheep => @field.pen.holds(sheep.pose.place))
   claim result.flock_size == @flock.size and result.suit == @wool.suit
   claim result.stitches_lost() == @wool.ground.size
+  claim result.seconds == @ticks / 60
 
   Outcome { penned: @head_count(), flock_size: @flock.size, suit: @wool.suit, seconds: @seconds() }
 }
@@ -128,6 +135,16 @@ pub fn Pasture.tick(edit self, steering: Steering) {
     @wool.suit == old @wool.suit
   }
 
+  // The pen stays where it is, and the gate counts the ticks for which everyone has been in it.
+  claim identical(@field, old @field)
+  claim old @is_over() or @ticks == old @ticks + 1
+  claim old @is_over()
+    or if every sheep in @flock { @field.pen.holds(sheep.pose.place) } {
+      @ticks_all_in == old @ticks_all_in + 1
+    } else {
+      @ticks_all_in == 0
+    }
+
   if @is_over() { return }
 
   // The gate's count is put aside while the sheep move, and goes on only if they're all still in.
@@ -142,6 +159,7 @@ pub fn Pasture.tick(edit self, steering: Steering) {
   spec scene = @scene()
   for number in 0..@flock.size {
     invariant identical(@scene(), scene) and @flock.size == old @flock.size and @ticks_all_in == 0
+    invariant identical(@field, old @field) and @ticks == old @ticks + 1
     invariant @wool.has_only_unraveled_since(old @wool)
     invariant every i in number..@flock.size { identical(@flock[i], (old @flock)[i]) }
     invariant every i in 0..number {

@@ -1,6 +1,7 @@
 import ./field { boundary, clear_of, height, width }
-import ./geometry { distance, from_angle }
-import ./pen { gate_width }
+import ./geometry { distance, from_angle, vec }
+import ./pen { Pen, gate_width }
+import ./sheep { Breed }
 import ./suit { Suit }
 import ./wolf { Steering, wolf_radius }
 
@@ -95,13 +96,17 @@ test "however he runs about, everyone stays on the field, and he faces one way o
   })
 }
 
+fn is_open_ground(field: Field, place: Vec, radius: F64) -> Bool {
+  16.0 + radius < place.x < 944.0 - radius
+    and 16.0 + radius < place.y < 584.0 - radius
+    and field.barriers().all(barrier => barrier.gap_to(place) > radius)
+}
+
 // Whether a sheep is a step or more from the wolf, the yarn, the barriers and the boundary.
 fn has_a_clear_way(pasture: Pasture, sheep: Sheep) -> Bool {
   (place, reach) = (sheep.pose.place, sheep.breed.radius + 6.0)
   distance(place, pasture.wolf.pose.place) > wolf_radius + reach + 3.0
-    and 16.0 + reach < place.x < 944.0 - reach
-    and 16.0 + reach < place.y < 584.0 - reach
-    and pasture.field.barriers().all(barrier => barrier.gap_to(place) > reach)
+    and is_open_ground(pasture.field, place, reach)
     and pasture.wool.ground.all(
       stitch => stitch.wear >= 1.0 or distance(place, stitch.to) > reach + 8.0
     )
@@ -120,4 +125,68 @@ test "however he runs about, a sheep with nothing in its way goes where its velo
       expect distance(step, now.flock[i].velocity / 60.0) < 0.000001
     }
   })
+}
+
+// Places all the way round a pen's four sides, with its corners among them.
+fn round_the_rails(pen: Pen) -> List<Vec> {
+  corners = [
+    vec(pen.west, pen.north),
+    vec(pen.east, pen.north),
+    vec(pen.east, pen.south),
+    vec(pen.west, pen.south),
+  ]
+  List.filled_by(24, i => corners[i / 6].mix(corners[(i / 6 + 1) % 4], F64(i % 6) / 6.0))
+}
+
+// He charges at `target` from behind two sheep, if there's room for them all to stand there. This
+// gives each place at which one of them went into the pen or out of it.
+fn crossings_when_shoved(
+  field: Field,
+  wool: Wool,
+  breed: Breed,
+  target: Vec,
+  way: Vec,
+) -> List<Vec> {
+  start = Pose { place: target - way * 100.0, facing: way }
+  flock =
+    [30.0, 60.0].map(back => Sheep { pose: Pose { ..start, place: target - way * back }, breed })
+  bodies = flock.map(sheep => sheep.pose.place) + [start.place]
+  if not bodies.all(place => is_open_ground(field, place, 15.0)) { return [] }
+
+  // A third sheep stands far outside the pen, so that the gate can't shut.
+  bystander = Sheep { pose: Pose { ..start, place: vec(450.0, 50.0) } }
+  var pasture = Pasture(field, start, wool, flock + [bystander]), crossings = List<Vec>()
+  for _ in 0..75 {
+    before = pasture.flock.map(sheep => sheep.pose.place)
+    pasture.tick(Steering { heading: way })
+    for i, sheep in pasture.flock {
+      if field.pen.holds(sheep.pose.place) != field.pen.holds(before[i]) {
+        crossings.push(sheep.pose.place)
+      }
+    }
+  }
+
+  crossings
+}
+
+// Random play seldom gets as far as the pen, so this goes round every rail from both sides.
+test "no sheep can be driven or shoved through the rails, from any side, though it can through the gate" {
+  set_time_limit(120s)
+  (day, breed) = (each(Day.all), each(Breed.all))
+  field = day.job().field
+  var bare_faced = Wool(), through_the_gate = 0
+  bare_faced.unravel_along(:face, [vec(-100.0, 0.0), vec(-100.0, 209.0)])
+  for target in round_the_rails(field.pen) {
+    for eighth in 0..8 {
+      way = from_angle(F64(eighth * 45).to_radians())
+      for wool in [Wool(), bare_faced] {
+        for place in crossings_when_shoved(field, wool, breed, target, way) {
+          expect distance(place, field.pen.gateway()) < 52.0
+          through_the_gate += 1
+        }
+      }
+    }
+  }
+
+  expect through_the_gate > 0
 }
