@@ -33,6 +33,12 @@ pub fn Album.record(edit self, day: Day, outcome: Outcome, targets: Targets) {
     @has_won(day, award) == ((old self).has_won(day, award) or outcome.earns(award, targets))
   }
 
+  claim if (old self).portrait(day) is some(before) and before.penned > outcome.penned {
+    @portrait(day) == before
+  } else {
+    @portrait(day) == outcome
+  }
+
   // A bad day never costs anything that a good one earned.
   claim every name, entry in old @entries { name == day.name or @entries.get(name) == entry }
   claim if (old self).portrait(day) is some(before) {

@@ -21,3 +21,10 @@ test "he picks up at the first field whose flock he hasn't penned" {
   album.record(:wednesday, slow_and_tidy, targets)
   expect album.first_unfinished() == :tuesday
 }
+
+test "a try that pens more sheep replaces the portrait" {
+  var album = Album {}
+  album.record(:monday, Outcome { ..slow_and_tidy, penned: 2 }, targets)
+  album.record(:monday, Outcome { ..quick_and_ragged, penned: 3 }, targets)
+  expect album.portrait(:monday) == Outcome { ..quick_and_ragged, penned: 3 }
+}
