@@ -1,5 +1,9 @@
 // Steps and questions that the page's tests share. Places are in the field's units.
 import test_tabs { BrowserTab, TestColor, css, open_tab, wait }
+import ./rules/geometry { Vec, vec }
+import ./rules/pasture { Pasture }
+import ./rules/week { Day }
+import ./rules/wolf { Steering }
 
 // The game plays the same at any frame rate, and a low one makes the tests quick.
 pub fn open_game() -> BrowserTab {
@@ -57,4 +61,45 @@ pub fn win_monday(tab: BrowserTab) {
 pub fn snag_on_monday(tab: BrowserTab) {
   send_wolf(tab, 130.0, 545.0, 3s)
   send_wolf(tab, 250.0, 545.0, 2s)
+}
+
+// A day on the page, beside a pasture that's given the same keys, which says what should be showing.
+pub data Twins { tab: BrowserTab, pasture: Pasture }
+
+pub fn Twins.new(day: Day) -> Twins {
+  tab = open_game()
+  tab.click("{day.label}, 0 of 3 buttons")
+  tab.click("Start work")
+  wait(200ms)
+  Twins { tab, pasture: day.job().begin() }
+}
+
+pub table Arrow | x: F64 | y: F64 {
+  up    | 0.0  | -1.0
+  down  | 0.0  | 1.0
+  left  | -1.0 | 0.0
+  right | 1.0  | 0.0
+}
+
+// A frame is a fifth of a second.
+pub fn Twins.trot(edit self, arrow: Arrow, frames: Int) {
+  hold(@tab, arrow.name, 200ms * frames)
+  for _ in 0..frames * 12 { @pasture.tick(Steering { heading: vec(arrow.x, arrow.y) }) }
+}
+
+pub fn Twins.stand(edit self, frames: Int) {
+  wait(200ms * frames)
+  for _ in 0..frames * 12 { @pasture.tick(Steering {}) }
+}
+
+pub fn Twins.color_at(self, place: Vec) -> TestColor { color_of(@tab, ".action", place.x, place.y) }
+
+// He scatters Wednesday's flock, and then turns north and presses half of it against the yarn until
+// that snaps. Two of the others come after his woolly rump.
+pub fn break_wednesdays_fence() -> Twins {
+  var twins = Twins(:wednesday)
+  twins.trot(:right, 14)
+  twins.trot(:up, 3)
+  twins.stand(8)
+  twins
 }
