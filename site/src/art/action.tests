@@ -1,5 +1,5 @@
 import test_tabs { TestColor }
-import ../helpers { Twins, break_wednesdays_fence }
+import ../helpers { Twins, break_wednesdays_fence, text_of }
 import ../rules/sheep { Sheep }
 
 with test_tabs
@@ -28,4 +28,50 @@ test "every sheep is drawn where it stands, with a heart if it follows and an al
     fleece = twins.color_at(sheep.pose.place)
     expect fleece.a == 255 and fleece.b > 200 and fleece.r - fleece.b < 10
   }
+}
+
+// Whether any pixel within half a unit passes, since a thin line can fall between two of them.
+fn shows_near(twins: Twins, place: Vec, passes: fn(TestColor) -> Bool) -> Bool {
+  [vec(0.0, 0.0), vec(0.5, 0.5), vec(-0.5, 0.5), vec(0.5, -0.5), vec(-0.5, -0.5)].any(
+    nudge => passes(twins.color_at(place + nudge))
+  )
+}
+
+fn is_cream(color: TestColor) -> Bool { is_like(color, 255, 246, 224) }
+
+// Whether no animal, nor the mark over a sheep, is painted over a place.
+fn is_in_view(pasture: Pasture, place: Vec) -> Bool {
+  distance(place, pasture.wolf.pose.place) > 50.0
+    and pasture.flock.all(sheep => distance(place, sheep.pose.place - vec(0.0, 4.0)) > 28.0)
+}
+
+test "every stitch on the ground is drawn, whether it's sound, strained or snapped" {
+  set_time_limit(120s)
+  var twins = break_wednesdays_fence()
+  twins.stand(2)
+  twins.trot(:down, 3)
+  expect text_of(twins.tab, ".ledger") == "50 on the suit + 150 on the ground = 200 stitches"
+
+  ground = twins.pasture.wool.ground
+  var sound = 0, strained = 0, snapped = 0
+  for i, stitch in ground {
+    if not is_in_view(twins.pasture, stitch.to) { continue }
+    kink = (stitch.to - stitch.from).perpendicular() * if i % 2 == 0 { 0.25 } else { -0.25 }
+    middle = twins.color_at(stitch.from.mix(stitch.to, 0.5) + kink)
+    if stitch.wear >= 1.0 {
+      // It lies in a curl to one side, and no longer looks like a fence.
+      curl = stitch.to + from_angle(F64(i) * 2.4) * 7.0 + from_angle(F64(i) + 2.1) * 2.8
+      expect shows_near(twins, curl, color => is_like(color, 205, 185, 143))
+      expect not is_cream(middle)
+      snapped += 1
+    } else if stitch.wear > 0.5 {
+      expect middle.a == 255 and middle.r > 220 and middle.g < 170
+      strained += 1
+    } else {
+      expect middle.a == 255 and middle.r > 235 and middle.g > 150
+      sound += 1
+    }
+  }
+
+  expect sound > 100 and strained >= 3 and snapped >= 5
 }
