@@ -1,5 +1,5 @@
 import test_tabs { TestColor }
-import ../helpers { Twins, break_wednesdays_fence, text_of }
+import ../helpers { Twins, break_wednesdays_fence, is_solid_at, start_monday, text_of, win_monday }
 import ../rules/sheep { Sheep }
 
 with test_tabs
@@ -74,4 +74,28 @@ test "every stitch on the ground is drawn, whether it's sound, strained or snapp
   }
 
   expect sound > 100 and strained >= 3 and snapped >= 5
+}
+
+test "the ground is pale or dark as far as a sheep can see, and turns dark at half a side" {
+  var twins = Twins(:tuesday)
+  twins.trot(:right, 17)
+  expect twins.pasture.wool.suit == Suit { face: 26, rump: 24 }
+
+  // He faces east. These are the degrees at each edge of his face, his right flank and his rump.
+  wolf = twins.pasture.wolf.pose.place
+  for (degrees, is_woolly) in [
+    (-20.0, true), (42.0, true), (48.0, true), (132.0, true), (138.0, false), (200.0, false),
+  ] {
+    way = from_angle(degrees.to_radians())
+    ground = twins.color_at(wolf + way * 176.0)
+    expect ground.a > 30 and (ground.r > 240) == is_woolly
+    expect twins.color_at(wolf + way * 187.0).a > 30 and twins.color_at(wolf + way * 194.0).a == 0
+  }
+}
+
+test "the gate stands open until the whole flock is in, and is shut at the head count" {
+  tab = start_monday()
+  expect not is_solid_at(tab, 700.0, 285.0) and not is_solid_at(tab, 700.0, 315.0)
+  win_monday(tab)
+  expect is_solid_at(tab, 700.0, 285.0) and is_solid_at(tab, 700.0, 315.0)
 }
