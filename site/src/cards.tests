@@ -47,6 +47,26 @@ test "counting heads early shows who's missing, and what remains of the suit" {
   expect tab.is_focused("Try again") and tab.is_disabled("Count heads")
 }
 
+test "the head count is of the sheep in the pen when it's taken, and not of those that have been" {
+  goes_back_out = each(false, true)
+  tab = start_monday()
+  send_wolf(tab, 330.0, 380.0, 3s)
+  send_wolf(tab, 520.0, 315.0, 2s)
+  send_wolf(tab, 680.0, 300.0, 2s)
+  send_wolf(tab, 860.0, 300.0, 4s)
+  if goes_back_out {
+    send_wolf(tab, 720.0, 300.0, 2s)
+    send_wolf(tab, 560.0, 320.0, 4s)
+  }
+
+  tab.click("Count heads")
+  (count, heads) = if goes_back_out { (0, "??????") } else { (3, "123???") }
+  expect text_of(tab, ".sampler h2") == "{count} of 6 in the pen"
+  expect tab.texts(css(".heads span")).join("") == heads
+  tab.click("Album")
+  expect tab.texts(css("figcaption"))[0] == "Monday {count} of 6 sheep, 200 stitches"
+}
+
 test "the sun sets after three minutes, with half a minute's warning" {
   set_time_limit(120s)
   tab = start_monday()
