@@ -258,3 +258,12 @@ fn Pasture.wish_of(self, sheep: Sheep, number: Int) -> Vec {
 
   own_way + sheep.jostle(@flock, mood) + shyness
 }
+
+// A sheep that can't see him wants the same, wherever else he is and whatever he's wearing.
+pub proof fn out_of_sight_is_out_of_mind(one: Pasture, other: Pasture, sheep: Sheep, number: Int) {
+  require identical(other, Pasture { ..one, wolf: other.wolf, wool: other.wool })
+  require not one.wolf.pose.is_seen_from(sheep.pose.place)
+  require not other.wolf.pose.is_seen_from(sheep.pose.place)
+
+  claim identical(one.wish_of(sheep, number), other.wish_of(sheep, number))
+}

@@ -376,3 +376,29 @@ test "sheep that are pressed together move apart, and one by the boundary steps 
   expect distance(pasture.flock[0].pose.place, pasture.flock[1].pose.place) > 26.0
   expect pasture.flock[2].pose.place.y < 545.0
 }
+
+test "sheep that can't see him graze just the same, wherever he goes and whatever he wears" (
+  suit: Suit,
+) {
+  flock = [sheep_at(500.0, 100.0), sheep_at(520.0, 110.0, breed: :lamb), sheep_at(730.0, 300.0)]
+  var ignored = Pasture(open_field, start, Wool(), flock.list())
+  var prowled = Pasture(open_field, start, wool_worn_to(suit), flock.list())
+  ignored.walk(Vec.zero(), 4.0)
+  prowled.walk(vec(0.2, 0.1), 4.0)
+  expect prowled.flock == ignored.flock and prowled.flock != flock.list()
+}
+
+test "a frightened sheep would sooner be against the boundary than near him" {
+  wolf = Pose { place: vec(140.0, 300.0), facing: west }
+  var pasture = Pasture(open_field, wolf, wool_worn_to(Suit { face: 0 }), [sheep_at(90.0, 300.0)])
+  pasture.walk(Vec.zero(), 2.0)
+  expect pasture.flock[0].pose.place.x == 29.0
+}
+
+test "he shoulders a follower aside, and doesn't walk through it" {
+  var pasture = Pasture(open_field, start, Wool(), [sheep_at(200.0, 305.0)])
+  for _ in 0..90 {
+    pasture.tick(Steering { heading: east })
+    expect distance(pasture.flock[0].pose.place, pasture.wolf.pose.place) > 31.0
+  }
+}
