@@ -63,7 +63,8 @@ pub fn snag_on_monday(tab: BrowserTab) {
   send_wolf(tab, 250.0, 545.0, 2s)
 }
 
-// A day on the page, beside a pasture that's given the same keys, which says what should be showing.
+// A day on the page, beside a pasture that's given the same keys, which says what should be
+// showing.
 pub data Twins { tab: BrowserTab, pasture: Pasture }
 
 pub fn Twins.new(day: Day) -> Twins {
@@ -75,10 +76,10 @@ pub fn Twins.new(day: Day) -> Twins {
 }
 
 pub table Arrow | x: F64 | y: F64 {
-  up    | 0.0  | -1.0
-  down  | 0.0  | 1.0
-  left  | -1.0 | 0.0
-  right | 1.0  | 0.0
+  up            | 0.0    | -1.0
+  down          | 0.0    | 1.0
+  left          | -1.0   | 0.0
+  right         | 1.0    | 0.0
 }
 
 // A frame is a fifth of a second.

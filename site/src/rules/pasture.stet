@@ -93,6 +93,8 @@ pub fn Pasture.is_biting(self) -> Bool { @biting_ticks_left > 0 }
 pub fn Pasture.can_bite(self) -> Bool { @wool.thread is not none and not @is_biting() }
 
 pub fn Pasture.start_biting(edit self) {
+  claim identical(self, Pasture { ..old self, biting_ticks_left: @biting_ticks_left })
+
   if @can_bite() { @biting_ticks_left = ticks_to_bite }
 }
 

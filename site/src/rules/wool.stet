@@ -24,12 +24,14 @@ pub type Wool {
 }
   claim @suit.total() + @ground.size == original_stitches
 
-// No stitch has gone back on the suit, and none on the ground has been moved or picked up.
+// No stitch has gone back on the suit, and none on the ground has been moved, picked up or mended.
 pub spec fn Wool.has_only_unraveled_since(self, before: Wool) -> Bool {
   (every side: Side { @suit.stitches(side) <= before.suit.stitches(side) })
     and @ground.size >= before.ground.size
     and every i, laid in before.ground {
-      identical(@ground[i].from, laid.from) and identical(@ground[i].to, laid.to)
+      identical(@ground[i].from, laid.from)
+        and identical(@ground[i].to, laid.to)
+        and (not laid.is_snapped() or @ground[i].is_snapped())
     }
 }
 
@@ -119,6 +121,8 @@ pub fn Wool.hold_back(self, place: Vec, radius: F64) -> Vec {
 
 // Wears the yarn around `place`. Yarn that has snapped still lies on the ground, and still counts.
 pub fn Wool.strain(edit self, place: Vec, wear: F64) {
+  proved require 0.0 <= wear <= 1.0
+
   claim @suit == old @suit and @has_only_unraveled_since(old self)
 
   for edit stitch in @ground {
