@@ -1,5 +1,5 @@
 import test_tabs { becomes_true, css, open_blank_tab, role, wait }
-import ./helpers { hold, open_game, start_monday, text_of, win_monday }
+import ./helpers { hold, open_game, send_wolf, start_monday, text_of, win_monday }
 
 with test_tabs
 
@@ -28,6 +28,26 @@ test "a win outlasts a worse try and a reload, and he picks up on the next day" 
   expect text_of(tab, ".award-count") == "3 of 21 buttons sewn on"
   expect tab.texts(css("figcaption"))[..2]
     == ["Monday 6 of 6 sheep, 200 stitches", "Tuesday Not worked yet"]
+}
+
+test "a day's buttons go by its own targets" {
+  set_time_limit(120s)
+  tab = open_game()
+  tab.click("Tuesday, 0 of 3 buttons")
+  tab.click("Start work")
+  send_wolf(tab, 170.0, 370.0, 3s)
+  send_wolf(tab, 350.0, 300.0, 2s)
+  send_wolf(tab, 500.0, 310.0, 2s)
+  tab.press("space")
+  wait(1s)
+  send_wolf(tab, 650.0, 350.0, 2s)
+  send_wolf(tab, 810.0, 370.0, 2s)
+  send_wolf(tab, 810.0, 100.0, 6s)
+
+  // That's within Tuesday's 150 stitches and 20 seconds, but not Monday's 200 and 15.
+  expect text_of(tab, ".remains") == "He still wears 163 stitches, and left 37 in the field."
+  expect text_of(tab, ".time") == "0:16" and tab.count(css(".goals li.won")) == 3
+  expect tab.is_visible("Tuesday, 3 of 3 buttons") and tab.is_visible("Monday, 0 of 3 buttons")
 }
 
 test "two tabs add to the same album" {
