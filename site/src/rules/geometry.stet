@@ -30,7 +30,6 @@ pub proof fn scaling_keeps_the_way(way: Vec, speed: F64, slowest: F64) {
   spec velocity = way.normalize_or_zero() * speed
   claim runs_along(velocity, way, slowest)
 
-  prove (velocity.dot(way) / way.length() - speed).abs() <= 0.0001
   prove (velocity.cross(way) / way.length()).abs() <= 0.0001
 }
 

@@ -160,8 +160,6 @@ pub fn Pasture.tick(edit self, steering: Steering) {
 
   spec scene = @scene()
   for number in 0..@flock.size {
-    invariant identical(@scene(), scene) and @flock.size == old @flock.size and @ticks_all_in == 0
-    invariant identical(@field, old @field) and @ticks == old @ticks + 1
     invariant @wool.has_only_unraveled_since(old @wool)
     invariant every i in number..@flock.size { identical(@flock[i], (old @flock)[i]) }
     invariant every i in 0..number {

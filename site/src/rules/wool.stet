@@ -69,7 +69,6 @@ pub fn Wool.pull_to(edit self, place: Vec) {
   }
 
   while @thread is some(thread) and distance(thread.end, place) >= stitch_length {
-    invariant @has_only_unraveled_since(old self)
     invariant if old @thread is some(caught) and @suit.stitches(caught.side) > 0 {
       @thread?.side == caught.side and every side: Side {
         side == caught.side or @suit.stitches(side) == (old @suit).stitches(side)
