@@ -24,21 +24,28 @@ A day ends when the whole flock has been in the pen for a second and a half, whe
 
 ## The rules that it keeps
 
+Distances are in the field's units, of which it's 960 by 600. The proofs about them allow a thousandth or so for rounding.
+
 **Each sheep reacts to the side of the wolf that it can see.**
-- Proved: a sheep that's in range wants to go straight toward him if that side is woolly, and straight away if it isn't. The other three sides make no difference. A whole suit frightens nobody, and nobody follows a naked wolf.
-- Only tested: working out the range and the side from where the two stand, and turning that wish into steps. Other sheep, walls and yarn can push a sheep off its course.
+- Proved: a sheep sees him from within 190, and sees the side of him that's nearest to it. It follows if that side has 26 stitches or more, and otherwise flees, whatever the other three sides have. A whole suit frightens nobody, and nobody follows a naked wolf.
+- Proved: a fleeing sheep's urge is straight away from him, at 40 a second or more. A follower's is never away from him, and is straight toward him unless it's within 55. That leaves out a sheep within 1 of his middle, or within 0.01 of the edge of its sight.
+- Proved: on every tick, every sheep that can see him steers by that urge, in the pen or out of it. Only two things are added: the jostling of other sheep within 161, and, for one that's fleeing outside the pen, a shyness of the last 80 before the field's edge. What a sheep that can't see him wants doesn't depend on where else he is or what he wears.
+- Only tested: how strong the jostling and the shyness are, which can outweigh the urge, and how a sheep that can't see him steers. The proofs stop at a sheep's velocity, so its step is only tested too, along with how walls, yarn and the wolf's body stop it. They take it that everyone stays on the field and that he always faces some way, which is tested by generated play.
 
 **Stitches on the suit and stitches on the ground always add up to 200.**
 - Proved, of every value that the wool can take. Yarn that has snapped still lies on the ground and still counts. The stitches that a day's result gives as lost are the number on the ground.
-- Only tested: which side a bramble catches, where the yarn lies, and how long it holds.
+- Proved: during a day no stitch goes back on the suit, and none on the ground is moved, picked up or mended. The suit loses nothing unless a thread is running or a thorn has been found touching him. A thorn takes the side that's turned to it, and no other until that one is bare. Once all the yarn has snapped, it holds nobody back.
+- Only tested: finding the thorn, that the suit does unravel and how fast, where the yarn falls, and that it holds back a grazing, following or fleeing sheep, and for how long.
 
 **A sheep counts as penned only while it's inside the gate.**
-- Proved: the head count, during the day and at its end, is the number of sheep whose middles are within the pen's four sides at that moment. The gate doesn't start to shut with a sheep outside, and the flock keeps its size from one tick to the next.
-- Only tested: that the gate is the only way in or out, by generated play on all seven fields.
+- Proved: the head count, during the day and at its end, is the number of sheep whose middles are within the pen's four sides at that moment. A tick never moves the pen or changes the flock's size. The gate shuts when the whole flock has been inside for 90 ticks running, which is a second and a half, and a day ends by itself just then or after three minutes.
+- Only tested: that the gate is the only way in or out. On all seven fields, sheep of each breed are driven and shoved at the rails from both sides, and there's generated play as well.
 
-It's also proved that no button is won with a sheep left out, and that recording a day never takes away a button or replaces a portrait with one that has fewer sheep.
+It's also proved that no button is won with a sheep left out, that recording a day never takes away a button, and that it replaces the portrait unless the old one has more sheep. Comparing a day with its stitch and time targets is only tested.
 
-Nothing that the page shows is proved. Page tests play it by keys, mouse and touch, and read back its figures and some pixels of the field and the portrait. A scripted shepherd wins all 21 buttons, so they can all be won. Nobody has listened to the sounds.
+A few things are checked as it runs, and not proved, such as that a day's result has at most 20 sheep. A saved album that breaks that rule is set aside.
+
+Nothing that the page shows is proved. Page tests play it by keys, mouse and touch, and read back its figures and pixels of the field and the portrait. Some play the same day by the rules alone, and compare the picture with that: each sheep and the heart or alarm over it, each stitch of yarn that no animal hides, and the pale and dark ground. Those use chosen moments of a few days, so they don't cover every picture. A scripted shepherd wins all 21 buttons, so they can all be won. Nobody has listened to the sounds.
 
 ## The code
 

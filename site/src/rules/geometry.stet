@@ -33,6 +33,7 @@ pub proof fn scaling_keeps_the_way(way: Vec, speed: F64, slowest: F64) {
   prove (velocity.cross(way) / way.length()).abs() <= 0.0001
 }
 
+// Adding zero can change a float, from -0 to 0, so this takes a proof.
 pub proof fn adding_zeros_keeps_the_way(velocity: Vec, first: Vec, second: Vec) {
   require first == Vec.zero(), second == Vec.zero()
 

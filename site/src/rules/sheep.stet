@@ -2,7 +2,7 @@
 import ./clock { tick_seconds }
 import ./field { boundary, height, width }
 import ./geometry {
-  Vec, direction, distance, from_angle, is_on_map, limited, scaling_keeps_the_way, runs_along, vec,
+  Vec, direction, distance, from_angle, is_on_map, limited, runs_along, scaling_keeps_the_way, vec,
 }
 import ./sight { Mood, Pose, mood_at, reaction, sight_range }
 import ./suit { Suit }
@@ -69,7 +69,7 @@ pub fn amble(number: Int, seconds: F64) -> Vec {
   from_angle(phase.floor() * 2.4 + F64(number) * 1.9) * ambling_speed
 }
 
-// Whether every other sheep is too far off to matter.
+// Whether every other sheep is too far off to matter. The flock includes this one.
 pub spec fn Sheep.has_room_in(self, flock: [Sheep]) -> Bool {
   is_on_map(@pose.place) and every other in flock {
     identical(other.pose.place, @pose.place)
