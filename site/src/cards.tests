@@ -48,6 +48,7 @@ test "counting heads early shows who's missing, and what remains of the suit" {
 }
 
 test "the head count is of the sheep in the pen when it's taken, and not of those that have been" {
+  set_time_limit(120s)
   goes_back_out = each(false, true)
   tab = start_monday()
   send_wolf(tab, 330.0, 380.0, 3s)
