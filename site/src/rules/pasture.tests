@@ -402,3 +402,12 @@ test "he shoulders a follower aside, and doesn't walk through it" {
     expect distance(pasture.flock[0].pose.place, pasture.wolf.pose.place) > 31.0
   }
 }
+
+test "a frightened ewe in a corner doesn't walk out of it toward him" {
+  ewe = sheep_at(29.0, 29.0)
+  wolf = Pose { place: vec(161.0, 161.0), facing: from_angle((225.0).to_radians()) }
+  var pasture = Pasture(open_field, wolf, wool_worn_to(Suit { face: 0 }), [ewe])
+  pasture.walk(Vec.zero(), 3.0)
+  expect pasture.mood_of(pasture.flock[0]) == :fleeing
+  expect pasture.flock[0].pose.place == ewe.pose.place
+}
