@@ -411,3 +411,40 @@ test "a frightened ewe in a corner doesn't walk out of it toward him" {
   expect pasture.mood_of(pasture.flock[0]) == :fleeing
   expect pasture.flock[0].pose.place == ewe.pose.place
 }
+
+// Most sheep are drawn within 80 of an edge, where they'd rather not be.
+type Inset = Int where 31 <= it <= 110
+type Sighting = Int where 35 <= it <= 189
+type Spacing = Int where 40 <= it <= 160
+
+// It has up to fifteen others to one side of it, which are too far off to be pushing it.
+test "wherever it stands and wherever the flock is, a frightened sheep sets off away from him" (
+  breed: Breed,
+  inset: (Inset, Inset),
+  is_far_side: (Bool, Bool),
+  gap: Sighting,
+  flock_bearing: Degrees,
+  others: List<Spacing>,
+) {
+  place = vec(
+    F64(if is_far_side.0 { 960 - inset.0 } else { inset.0 }),
+    F64(if is_far_side.1 { 600 - inset.1 } else { inset.1 }),
+  )
+  flock = [sheep_at(place.x, place.y, breed: breed)].list()
+    + others[..min(others.size, 15)].map(spacing => {
+      other = place + from_angle(F64(flock_bearing).to_radians()) * F64(spacing)
+      sheep_at(other.x, other.y)
+    })
+
+  bare_faced = wool_worn_to(Suit { face: 0 })
+  for bearing in 0..360 by 15 {
+    away = from_angle(F64(bearing).to_radians())
+    wolf = Pose { place: place - away * F64(gap), facing: away }
+    if clear_of([], wolf.place, wolf_radius) != wolf.place { continue }
+    var pasture = Pasture(open_field, wolf, bare_faced, flock)
+    pasture.tick(Steering {})
+
+    // One tick takes it about a ninth of the way to the velocity that it wants.
+    expect pasture.flock[0].velocity.dot(away) > 20.0 / 9.0
+  }
+}
