@@ -29,8 +29,8 @@ Distances are in the field's units, of which it's 960 by 600. The proofs about t
 **Each sheep reacts to the side of the wolf that it can see.**
 - Proved: a sheep sees him from within 190, and sees the side of him that's nearest to it. It follows if that side has 26 stitches or more, and otherwise flees, whatever the other three sides have. A whole suit frightens nobody, and nobody follows a naked wolf.
 - Proved: a fleeing sheep's urge is straight away from him, at 40 a second or more. A follower's is never away from him, and is straight toward him unless it's within 55. That leaves out a sheep within 1 of his middle, or within 0.01 of the edge of its sight.
-- Proved: on every tick, every sheep that can see him steers by that urge, in the pen or out of it. Only two things are added: the jostling of other sheep within 161, and, for one that's fleeing outside the pen, a shyness of the last 80 before the field's edge. What a sheep that can't see him wants doesn't depend on where else he is or what he wears.
-- Only tested: how strong the jostling and the shyness are, which can outweigh the urge, and how a sheep that can't see him steers. The proofs stop at a sheep's velocity, so its step is only tested too, along with how walls, yarn and the wolf's body stop it. They take it that everyone stays on the field and that he always faces some way, which is tested by generated play.
+- Proved: on every tick, every sheep that can see him steers by that urge, in the pen or out of it. Only two things are added: the jostling of sheep that press on it, and, for one that's fleeing, a swerve toward the rest of the flock and, outside the pen, away from the last 80 before the field's edge. Both are nothing for a sheep that's 161 from any other and 80 from the edge. What a sheep that can't see him wants doesn't depend on where else he is or what he wears.
+- Only tested: that a swerve never turns a fleeing sheep round, so that it still sets off away from him at 20 a second or more. The same goes for how near a sheep has to be to jostle, which can outweigh the urge, and for how a sheep that can't see him steers. The proofs stop at a sheep's velocity, so its step is only tested too, along with how walls, yarn and the wolf's body stop it. They take it that everyone stays on the field and that he always faces some way, which is tested by generated play.
 
 **Stitches on the suit and stitches on the ground always add up to 200.**
 - Proved, of every value that the wool can take. Yarn that has snapped still lies on the ground and still counts. The stitches that a day's result gives as lost are the number on the ground.

@@ -53,6 +53,7 @@ pub fn direction(from: Vec, to: Vec) -> Vec {
 
 pub fn limited(vector: Vec, length: F64) -> Vec {
   claim if vector.length() <= length { identical(result, vector) }
+  claim if vector == Vec.zero() and not (length < 0.0) { result == Vec.zero() }
   claim if is_on_map(vector) and 1.0 <= length <= 1000.0 and vector.length() > length {
     runs_along(result, vector, length) and result.length() <= length + 0.001
   }

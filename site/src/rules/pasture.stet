@@ -107,10 +107,15 @@ spec fn Pasture.scene(self) -> Scene {
 
 // The wish of a sheep that can see him. Being in the pen makes no difference to its urge.
 spec fn Scene.wish_in_sight(self, sheep: Sheep, crowd: [Sheep]) -> Vec {
-  mood = mood_at(sheep.pose.place, @wolf, @suit)
-  is_shy = mood == :fleeing and not @pen.holds(sheep.pose.place)
-  shyness = if is_shy { sheep.shy_from_boundary() } else { Vec.zero() }
-  sheep.urge(@wolf, @suit) + sheep.jostle(crowd, mood) + shyness
+  urge = sheep.urge(@wolf, @suit)
+  shyness = if @pen.holds(sheep.pose.place) { Vec.zero() } else { sheep.shy_from_boundary() }
+  swerve = if mood_at(sheep.pose.place, @wolf, @suit) == :fleeing {
+    limited(sheep.lean_toward(crowd) + shyness, urge.length() / 2.0)
+  } else {
+    Vec.zero()
+  }
+
+  urge + sheep.jostle(crowd) + swerve
 }
 
 spec fn Scene.has_steered(self, before: Sheep, after: Sheep, crowd: [Sheep]) -> Bool {
@@ -251,12 +256,22 @@ fn Pasture.wish_of(self, sheep: Sheep, number: Int) -> Vec {
     amble(number, F64(@ticks) * tick_seconds)
   }
 
-  shyness = if is_penned or mood == :following { Vec.zero() } else { sheep.shy_from_boundary() }
-  proof if sees_him and is_undisturbed {
-    adding_zeros_keeps_the_way(own_way, sheep.jostle(@flock, mood), shyness)
+  // Fear comes first, so the flock and the boundary can bend a sheep's flight but never turn it
+  // round.
+  shyness = if is_penned { Vec.zero() } else { sheep.shy_from_boundary() }
+  swerve = match mood {
+    :grazing => shyness
+    :following => Vec.zero()
+    :fleeing => limited(sheep.lean_toward(@flock) + shyness, own_way.length() / 2.0)
   }
 
-  own_way + sheep.jostle(@flock, mood) + shyness
+  proof if sees_him and is_undisturbed {
+    prove sheep.lean_toward(@flock) + shyness == Vec.zero()
+    prove not (own_way.length() / 2.0 < 0.0)
+    adding_zeros_keeps_the_way(own_way, sheep.jostle(@flock), swerve)
+  }
+
+  own_way + sheep.jostle(@flock) + swerve
 }
 
 // A sheep that can't see him wants the same, wherever else he is and whatever he's wearing.

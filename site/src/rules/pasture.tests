@@ -440,7 +440,7 @@ test "wherever it stands and wherever the flock is, a frightened sheep sets off 
   for bearing in 0..360 by 15 {
     away = from_angle(F64(bearing).to_radians())
     wolf = Pose { place: place - away * F64(gap), facing: away }
-    if clear_of([], wolf.place, wolf_radius) != wolf.place { continue }
+    if clear_of(open_field.barriers(), wolf.place, wolf_radius) != wolf.place { continue }
     var pasture = Pasture(open_field, wolf, bare_faced, flock)
     pasture.tick(Steering {})
 

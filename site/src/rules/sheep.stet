@@ -77,28 +77,46 @@ pub spec fn Sheep.has_room_in(self, flock: [Sheep]) -> Bool {
   }
 }
 
-// Sheep don't like to be pressed together. One that's running also leans toward the others.
-pub fn Sheep.jostle(self, flock: [Sheep], mood: Mood) -> Vec {
-  claim if @has_room_in(flock) { result == Vec.zero() }
-
-  var apart = Vec.zero(), together = Vec.zero()
-  for other in flock {
-    invariant if @has_room_in(flock) { apart == Vec.zero() and together == Vec.zero() }
-
-    away = direction(other.pose.place, @pose.place)
-    gap = distance(other.pose.place, @pose.place) - @breed.radius - other.breed.radius
-    prove 10.0 <= @breed.radius <= 15.0 and 10.0 <= other.breed.radius <= 15.0
-    prove if 161.0 <= distance(other.pose.place, @pose.place) <= 6000.0 { gap >= 130.0 }
-    prove if is_on_map(@pose.place) and identical(other.pose.place, @pose.place) {
-      -31.0 <= gap <= 0.0
-    }
-
-    prove if @has_room_in(flock) { gap >= 130.0 or (away == Vec.zero() and -31.0 <= gap <= 0.0) }
-    if gap < 6.0 { apart += away * (6.0 - gap) * 11.0 }
-    if mood == :fleeing and 14.0 < gap < 130.0 { together -= away * 9.0 }
+// The way from another sheep to this one, and how much grass there is between their fleeces.
+fn Sheep.parting_from(self, other: Sheep) -> (Vec, F64) {
+  claim if 161.0 <= distance(other.pose.place, @pose.place) <= 6000.0 { result.1 >= 130.0 }
+  claim if is_on_map(@pose.place) and identical(other.pose.place, @pose.place) {
+    result.0 == Vec.zero() and -31.0 <= result.1 <= 0.0
   }
 
-  apart + limited(together, 24.0)
+  prove 10.0 <= @breed.radius <= 15.0 and 10.0 <= other.breed.radius <= 15.0
+  gap = distance(other.pose.place, @pose.place) - @breed.radius - other.breed.radius
+  (direction(other.pose.place, @pose.place), gap)
+}
+
+// Sheep don't like to be pressed together.
+pub fn Sheep.jostle(self, flock: [Sheep]) -> Vec {
+  claim if @has_room_in(flock) { result == Vec.zero() }
+
+  var apart = Vec.zero()
+  for other in flock {
+    invariant if @has_room_in(flock) { apart == Vec.zero() }
+
+    (away, gap) = @parting_from(other)
+    if gap < 6.0 { apart += away * (6.0 - gap) * 11.0 }
+  }
+
+  apart
+}
+
+// A sheep that's running would rather be with the others.
+pub fn Sheep.lean_toward(self, flock: [Sheep]) -> Vec {
+  claim if @has_room_in(flock) { result == Vec.zero() }
+
+  var together = Vec.zero()
+  for other in flock {
+    invariant if @has_room_in(flock) { together == Vec.zero() }
+
+    (away, gap) = @parting_from(other)
+    if 14.0 < gap < 130.0 { together -= away * 9.0 }
+  }
+
+  limited(together, 24.0)
 }
 
 pub spec fn Sheep.is_in_the_open(self) -> Bool {
