@@ -190,3 +190,16 @@ test "no sheep can be driven or shoved through the rails, from any side, though 
 
   expect through_the_gate > 0
 }
+
+// The pointer is held over the boundary wall and just ahead of him, so that he slides along it.
+test "he can't creep through Tuesday's hedge along the wall, and keep his whole suit" {
+  var pasture = Day.tuesday.job().begin()
+  while pasture.wolf.pose.place.x < 520.0 and not pasture.is_over() {
+    place = pasture.wolf.pose.place
+    pointer = if place.x < 370.0 { vec(390.0, 20.0) } else { vec(place.x + 4.5, 5.0) }
+    pasture.tick(Steering { heading: (pointer - place) / 40.0 })
+  }
+
+  expect pasture.wolf.pose.place.x >= 520.0
+  expect pasture.wool.ground.size >= 40
+}
