@@ -142,6 +142,14 @@ pub fn Pasture.tick(edit self, steering: Steering) {
     @wool.suit == old @wool.suit
   }
 
+  // However gently he's steered, he gets nowhere among thorns without being caught.
+  spec is_walking = not old @is_over() and not old @is_biting() and steering.heading != Vec.zero()
+  claim if is_walking
+      and @field.thorn_touching(old @wolf.pose.place, wolf_radius) is not none
+      and distance(old @wolf.pose.place, @wolf.pose.place) > 0.0 {
+    @wool.thread is not none or @wool.suit.total() == 0
+  }
+
   // The pen stays where it is, and the gate counts the ticks for which everyone has been in it.
   claim identical(@field, old @field)
   claim old @is_over() or @ticks == old @ticks + 1

@@ -448,3 +448,22 @@ test "wherever it stands and wherever the flock is, a frightened sheep sets off 
     expect pasture.flock[0].velocity.dot(away) > 20.0 / 9.0
   }
 }
+
+type Percent = Int where 2 <= it <= 100
+
+// He touches it for 88 units. That's 11 stitches if it's pulled straight, and it comes in loops.
+test "a hedge takes its toll however slowly he crosses it, and whichever way he faces" (
+  pace: Percent,
+  facing: Degrees,
+  is_sidling: Bool,
+) {
+  field = Field { ..open_field, brambles: [capsule(145.0, 0.0, 145.0, 600.0, 25.0)] }
+  wolf = Pose { ..start, facing: from_angle(F64(facing).to_radians()) }
+  var pasture = Pasture(field, wolf, Wool(), [sheep_at(850.0, 520.0)])
+  while pasture.wolf.pose.place.x < 190.0 and not pasture.is_over() {
+    pasture.tick(Steering { heading: east * F64(pace) / 100.0, is_sidling })
+  }
+
+  expect pasture.wolf.pose.place.x >= 190.0 and pasture.can_bite()
+  expect 30 <= pasture.wool.ground.size <= 60
+}
