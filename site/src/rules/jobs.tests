@@ -11,6 +11,7 @@ type Move =
   | back(x: F64, y: F64)   // The same, but with his face to the flock.
   | sidle(x: F64, y: F64)  // The same, but facing whichever way he was.
   | drive(x: F64, y: F64)  // From behind the loose sheep, until they're all near the place.
+  | wait_until(seconds: Int)
   | bite
 
 fn is_straggling(pasture: Pasture) -> Bool {
@@ -61,6 +62,7 @@ fn Move.steering(self, pasture: Pasture) -> Steering? {
     :back(x, y) => backing(pasture, vec(x, y))
     :sidle(x, y) => walking(pasture, vec(x, y), true, is_sidling: true)
     :drive(x, y) => driving(pasture, vec(x, y))
+    :wait_until(seconds) => if pasture.seconds() < seconds { Steering {} } else { none }
     :bite => if pasture.is_biting() { Steering {} } else { none }
   }
 }
@@ -125,11 +127,12 @@ test "Saturday is won by picking a way between the brambles" {
   ]) == Award.all
 }
 
+// He waits past the second hedge, since a lamb takes some seconds to get out of the yarn there.
 test "Sunday is won by spending the flanks on one hedge, and the hood and rump on the other" {
   expect wins(:sunday, [
     :trot(150.0, 410.0), :lead(150.0, 150.0), :lead(230.0, 200.0), :lead(230.0, 290.0),
     :sidle(385.0, 290.0), :bite, :lead(410.0, 200.0), :lead(420.0, 400.0), :lead(440.0, 500.0),
-    :lead(550.0, 520.0), :lead(680.0, 520.0), :bite, :lead(840.0, 480.0), :lead(850.0, 300.0),
-    :lead(540.0, 300.0),
+    :lead(550.0, 520.0), :lead(680.0, 520.0), :bite, :lead(770.0, 500.0), :wait_until(24),
+    :lead(840.0, 480.0), :lead(850.0, 300.0), :lead(540.0, 300.0),
   ]) == Award.all
 }

@@ -194,9 +194,11 @@ fn Pasture.move_wolf(edit self, steering: Steering) {
   step = distance(before, @wolf.pose.place)
   @wolf.distance_walked += step
 
-  // Thorns only catch a wolf who's on the move, so he can bite himself free among them.
+  // Thorns only catch a wolf who's on the move, so he can bite himself free among them. Any step
+  // that he's steered to counts, but not the last of his drift to a halt, which never quite ends.
+  is_on_the_move = if steering.heading == Vec.zero() { step > 0.2 } else { step > 0.0 }
   if thorn is some(place) {
-    if step > 0.2 { @tangle_on(place) }
+    if is_on_the_move { @tangle_on(place) }
   } else {
     @wool.pull_to(@wolf.pose.place)
   }
@@ -210,6 +212,8 @@ fn Pasture.tangle_on(edit self, thorn: Vec) {
     side == caught or @wool.suit.stitches(side) == (old @wool.suit).stitches(side)
   }
 
+  claim @wool.thread is not none or @wool.suit.total() == 0
+
   wolf = @wolf.pose
   @wool.snag(wolf.side_toward(thorn), wolf.place + direction(wolf.place, thorn) * wolf_radius)
   @wool.pull_to(wolf.place + from_angle(@wolf.distance_walked / 4.0) * 14.0)
@@ -222,7 +226,7 @@ fn Pasture.move_sheep(edit self, number: Int) {
   claim @scene().has_steered(old @flock[number], @flock[number], old @flock)
   claim every i, other in old @flock { i == number or identical(@flock[i], other) }
   claim @wool.suit == old @wool.suit and @flock.size == old @flock.size
-  claim @wool.has_only_unraveled_since(old @wool)
+  claim @wool.has_only_unraveled_since(old @wool) and identical(@wool.thread, old @wool.thread)
   claim identical(self, Pasture { ..old self, flock: @flock, wool: @wool })
 
   var sheep = @flock[number]

@@ -61,6 +61,10 @@ pub fn Wool.pull_to(edit self, place: Vec) {
   claim if old @thread is none { identical(self, old self) }
   claim @has_only_unraveled_since(old self)
 
+  // A thread runs until it's bitten or there's no suit left, and it keeps up with him.
+  claim if old @thread is not none { @thread is not none or @suit.total() == 0 }
+  claim if @thread is some(thread) { not (distance(thread.end, place) >= 8.0) }
+
   // The other sides lose nothing until the one that was caught is bare.
   claim if old @thread is some(caught) and @suit.stitches(caught.side) > 0 {
     every side: Side {
