@@ -467,3 +467,11 @@ test "a hedge takes its toll however slowly he crosses it, and whichever way he 
   expect pasture.wolf.pose.place.x >= 190.0 and pasture.can_bite()
   expect 30 <= pasture.wool.ground.size <= 60
 }
+
+test "a lamb that he runs into isn't shoved through a fence that's still standing" {
+  lamb = sheep_at(280.0, 300.0, breed: :lamb)
+  var pasture = Pasture(open_field, start, fence_from(:face, 300.0, 100.0), [lamb])
+  pasture.walk(east, 1.5)
+  expect not pasture.wool.ground.any(stitch => stitch.is_snapped())
+  expect pasture.flock[0].pose.place.x < 300.0
+}
