@@ -4,6 +4,7 @@ import ./pen { Pen, gate_width }
 import ./sheep { Breed }
 import ./suit { Suit }
 import ./wolf { Steering, wolf_radius }
+import ./wool { Stitch }
 
 test "each day begins with the pen empty, and everyone on open ground" {
   for day in Day.all {
@@ -202,4 +203,53 @@ test "he can't creep through Tuesday's hedge along the wall, and keep his whole 
 
   expect pasture.wolf.pose.place.x >= 520.0
   expect pasture.wool.ground.size >= 40
+}
+
+// Whether a step meets a stitch, found by solving for how far along each of them they'd meet.
+fn steps_over(from: Vec, to: Vec, stitch: Stitch) -> Bool {
+  (step, yarn, offset) = (to - from, stitch.to - stitch.from, stitch.from - from)
+  if step.cross(yarn) == 0.0 { return false }
+  along_step = offset.cross(yarn) / step.cross(yarn)
+  along_yarn = offset.cross(step) / step.cross(yarn)
+  0.000001 < along_step < 1.0 and 0.0 < along_yarn < 1.0
+}
+
+fn expect_the_yarn_held(before: Pasture, now: Pasture) {
+  for i, sheep in before.flock {
+    (from, to) = (sheep.pose.place, now.flock[i].pose.place)
+    expect now.wool.ground.all(stitch => stitch.wear >= 1.0 or not steps_over(from, to, stitch))
+  }
+}
+
+test "however he runs about, no sheep gets over yarn that hasn't snapped" (
+  day: Day,
+  lunges: [Lunge; 10],
+) {
+  set_time_limit(120s)
+  play(day, lunges, (before, now) => expect_the_yarn_held(before, now))
+}
+
+type Offset = Int where -100 <= it <= 100
+
+// Random play seldom pins a sheep, so this lays a fence or a tangle round three, and charges them.
+test "whatever shape the yarn lies in, no sheep can be shoved over it until it snaps" (
+  breed: Breed,
+  bends: [(Offset, Offset); 5],
+  direction: u8,
+) {
+  (middle, way) = (vec(300.0, 300.0), from_angle(F64(direction)))
+  var wool = Wool()
+  wool.unravel_along(:face, bends.map(((x, y)) => middle + vec(F64(x), F64(y))))
+  start = Pose { place: middle - way * 150.0, facing: way }
+  flock = [0.0, 35.0, 70.0].map(back => Sheep {
+    pose: Pose { ..start, place: middle - way * back },
+    breed,
+  })
+
+  var pasture = Pasture(Day.wednesday.job().field, start, wool, flock)
+  for _ in 0..120 {
+    before = copy pasture
+    pasture.tick(Steering { heading: way })
+    expect_the_yarn_held(before, pasture)
+  }
 }
