@@ -236,13 +236,16 @@ fn Pasture.move_sheep(edit self, number: Int) {
 
   (before, radius) = (sheep.pose.place, sheep.breed.radius)
   wolf_body = Capsule { from: @wolf.pose.place, to: @wolf.pose.place, radius: wolf_radius }
-  free = wolf_body.push_out(before + sheep.velocity * tick_seconds, radius)
+  shoved = wolf_body.push_out(before + sheep.velocity * tick_seconds, radius)
+  free = before + limited(shoved - before, longest_step)
   fenced = @wool.hold_back(free, radius)
   if fenced != free {
     @wool.strain(fenced, wear_rate(mood) * sheep.breed.weight * tick_seconds)
   }
 
-  sheep.pose.place = clear_of(@barriers, before + limited(fenced - before, longest_step), radius)
+  // In a tangle, one strand can push a sheep over another, and then it stays where it is.
+  after = clear_of(@barriers, before + limited(fenced - before, longest_step), radius)
+  if not @wool.bars(before, after) { sheep.pose.place = after }
   @flock[number] = sheep
 }
 

@@ -13,6 +13,15 @@ pub data Stitch { from: Vec, to: Vec, wear: F64 = 0.0 }
 
 pub fn Stitch.is_snapped(self) -> Bool { @wear >= 1.0 }
 
+// Whether a step would go over this stitch or onto it. One that starts on its line is stepping off.
+fn Stitch.bars(self, from: Vec, to: Vec) -> Bool {
+  (yarn, step) = (@to - @from, to - from)
+  (side_before, side_after) = (yarn.cross(from - @from), yarn.cross(to - @from))
+  side_before != 0.0
+    and side_before * side_after <= 0.0
+    and step.cross(@from - from) * step.cross(@to - from) <= 0.0
+}
+
 // The yarn that still joins the suit to the ground, where it has been laid as far as `end`.
 pub data Thread { side: Side, end: Vec }
 
@@ -120,6 +129,13 @@ pub fn Wool.hold_back(self, place: Vec, radius: F64) -> Vec {
   }
 
   held
+}
+
+// Whether any yarn that's still a fence lies across a step.
+pub fn Wool.bars(self, from: Vec, to: Vec) -> Bool {
+  claim if every stitch in @ground { stitch.wear >= 1.0 } { not result }
+
+  @ground.any(stitch => not stitch.is_snapped() and stitch.bars(from, to))
 }
 
 // Wears the yarn around `place`. Yarn that has snapped still lies on the ground, and still counts.
