@@ -113,3 +113,13 @@ test "a second finger can bite while the first is still steering" {
   tab.finger_up(finger: 2)
   expect tab.is_disabled("Bite thread")
 }
+
+test "Shift still keeps him facing when it's been held through starting over" {
+  tab = start_monday()
+  tab.key_down("shift")
+  tab.press("r")
+  wait(200ms)
+  hold(tab, "up", 1600ms)
+  expect tab.attribute("Keep facing", "aria-pressed") == "true"
+  expect is_solid_at(tab, 125.0, 155.0) and not is_solid_at(tab, 90.0, 120.0)
+}
