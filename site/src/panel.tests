@@ -123,3 +123,38 @@ test "Shift still keeps him facing when it's been held through starting over" {
   expect tab.attribute("Keep facing", "aria-pressed") == "true"
   expect is_solid_at(tab, 125.0, 155.0) and not is_solid_at(tab, 90.0, 120.0)
 }
+
+type Interlude = briefing | pause | start_over | album | another_tab
+
+// Does `meanwhile` at a time when he isn't being steered, or just before it, and goes back to work.
+fn break_off(tab: BrowserTab, interlude: Interlude, meanwhile: fn()) {
+  match interlude {
+    :briefing => tab.click("Monday, 0 of 3 buttons")
+    :pause => tab.press("p")
+    :album => tab.click("Album")
+    :start_over | :another_tab => {}
+  }
+
+  meanwhile()
+  if interlude == :album { tab.click("Close") }
+  if interlude == :another_tab {
+    tab.hide()
+    tab.show()
+  }
+
+  match interlude {
+    :briefing => tab.click("Start work")
+    :start_over => tab.press("r")
+    :pause | :album | :another_tab => tab.click("Back to work")
+  }
+}
+
+test "he keeps facing just when Shift is down, whenever it was pressed or let go" {
+  set_time_limit(120s)
+  (interlude, is_down, by_key) = (each(Interlude.all), each(true, false), each(true, false))
+  tab = start_monday()
+  if not is_down { tab.key_down("shift") }
+  break_off(tab, interlude, () => if is_down { tab.key_down("shift") } else { tab.key_up("shift") })
+  if by_key { hold(tab, "up", 200ms) } else { send_wolf(tab, 90.0, 150.0, 200ms) }
+  expect tab.attribute("Keep facing", "aria-pressed") == "{is_down}"
+}
