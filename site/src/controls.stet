@@ -11,8 +11,10 @@ pub var destination: Vec? = none
 var dragging_pointer: Int? = none
 var is_facing_locked = false
 
-pub live is_sidling =
-  @is_facing_locked or @held_keys.has("ShiftLeft") or @held_keys.has("ShiftRight")
+// Shift may have gone down while nobody was listening, so each event that steers is asked about it.
+var is_shift_down = false
+
+pub live is_sidling = @is_facing_locked or @is_shift_down
 
 // Keys go by their place on the keyboard, so that W, A, S and D work in any layout.
 fn way_of(code: Str) -> Vec? {
@@ -29,24 +31,30 @@ pub fn press_key(event: KeyEvent) {
   // A Mac doesn't report keys that are let go while its Command key is down.
   if event.meta { let_go() }
   if event.ctrl or event.meta or event.alt { return }
-  @held_keys.add(event.code)
+  @is_shift_down = event.shift
   if way_of(event.code) is not none {
+    @held_keys.add(event.code)
     event.prevent_default()
     @destination = none
   }
 }
 
-pub fn release_key(event: KeyEvent) { @held_keys.swap_remove(event.code) }
+pub fn release_key(event: KeyEvent) {
+  @held_keys.swap_remove(event.code)
+  if not event.shift { @is_shift_down = false }
+}
 
 pub fn toggle_facing_lock() { @is_facing_locked = not @is_facing_locked }
 
-pub fn press_pointer(id: Int, place: Vec) {
-  @dragging_pointer = id
-  @destination = place
+pub fn press_pointer(event: PointerEvent, place: Vec) {
+  @dragging_pointer = event.id
+  move_pointer(event, place)
 }
 
-pub fn move_pointer(id: Int, place: Vec) {
-  if @dragging_pointer == id { @destination = place }
+pub fn move_pointer(event: PointerEvent, place: Vec) {
+  if @dragging_pointer != event.id { return }
+  @destination = place
+  @is_shift_down = event.shift
 }
 
 // He carries on to the last place that was pointed at, so a tap is enough to send him there.
@@ -62,6 +70,7 @@ pub fn forget_pointer() {
 // A key that's let go in a dialog or another window is never reported.
 pub fn let_go() {
   @held_keys = Set<Text>()
+  @is_shift_down = false
   forget_pointer()
 }
 

@@ -59,8 +59,8 @@ pub view Stage() {
     class="canvases"
     tabindex="-1"
     on.mount={watch_size(element)}
-    on.pointerdown={if event.button == 0 { controls.press_pointer(event.id, place_of(event)) }}
-    on.pointermove={controls.move_pointer(event.id, place_of(event))}
+    on.pointerdown={if event.button == 0 { controls.press_pointer(event, place_of(event)) }}
+    on.pointermove={controls.move_pointer(event, place_of(event))}
     on.pointerup={controls.release_pointer(event.id)}
     on.pointercancel={controls.forget_pointer()}
   >
