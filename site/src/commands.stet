@@ -14,8 +14,6 @@ pub const all: List<Command<Shortcut>> = [
   Command { id: :mute, label: "Turn the sound off or on", keys: "m" },
 ]
 
-var listener = shortcuts.Listener()
-
 // While a card shows, Space belongs to its buttons.
 live available = match game.phase {
   :playing => all
@@ -23,10 +21,17 @@ live available = match game.phase {
   :briefing => all.filter(command => command.id == :mute)
 }
 
-pub fn press_key(event: KeyEvent) {
+fn shortcut_for(event: KeyEvent, commands: [Command<Shortcut>]) -> Shortcut? {
   // Shift is held for sidling, and mustn't change what another key does.
   unshifted = KeyEvent { ..event, shift: false, key: event.key.lower_ascii() }
-  shortcut = @listener.press(unshifted, @available) else return
+
+  // Every shortcut is a single key, so a listener has nothing to remember.
+  var listener = shortcuts.Listener()
+  listener.press(unshifted, commands)
+}
+
+pub fn press_key(event: KeyEvent) {
+  shortcut = shortcut_for(event, @available) else return
   if event.repeat { return }
   match shortcut {
     :bite => game.bite()
