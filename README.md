@@ -18,6 +18,8 @@ It's written in Stet, whose pages are experimental. It has been tried only in Ch
 | Stop a run in the suit | Bite thread (Space), which holds you still for a moment |
 | Pause, start over or mute | P, R or M |
 
+WASD goes by where those keys are on a QWERTY keyboard, and the rest go by their letters. Where a layout puts both on one key, as Colemak does with R, that key only steers.
+
 The suit has four sides of 50 stitches, and a side shows wolf once it's down to 25. The ground is pale where a sheep would see wool, and dark where it would see wolf. Sheep see him from anywhere in that circle, even over a wall, and they walk through brambles unharmed.
 
 A day ends when the whole flock has been in the pen for a second and a half, when you count heads, or after three minutes. A full pen wins a button, and there's one more for keeping enough stitches and one for being quick. They can be won on different tries. The suit is knitted up again for each try, though on two days some of it comes undone on the way to work.

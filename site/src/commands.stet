@@ -22,6 +22,10 @@ live available = match game.phase {
 }
 
 fn shortcut_for(event: KeyEvent, commands: [Command<Shortcut>]) -> Shortcut? {
+  // Steering goes by a key's place and a shortcut by its letter, so some layouts put both on one
+  // key.
+  if controls.steers(event) { return none }
+
   // Shift is held for sidling, and mustn't change what another key does.
   unshifted = KeyEvent { ..event, shift: false, key: event.key.lower_ascii() }
 

@@ -27,12 +27,14 @@ fn way_of(code: Str) -> Vec? {
   }
 }
 
+pub fn steers(event: KeyEvent) -> Bool { way_of(event.code) is not none }
+
 pub fn press_key(event: KeyEvent) {
   // A Mac doesn't report keys that are let go while its Command key is down.
   if event.meta { let_go() }
   if event.ctrl or event.meta or event.alt { return }
   @is_shift_down = event.shift
-  if way_of(event.code) is not none {
+  if steers(event) {
     @held_keys.add(event.code)
     event.prevent_default()
     @destination = none
