@@ -77,3 +77,13 @@ test "the sun sets after three minutes, with half a minute's warning" {
   wait(20s)
   expect tab.is_visible("Monday's head count, after 3:00")
 }
+
+test "Space that's still held from a bite doesn't dismiss the head count" {
+  tab = start_monday()
+  snag_on_monday(tab)
+  tab.key_down("space")
+  tab.click("Count heads")
+  tab.key_repeat("space")
+  tab.key_up("space")
+  expect text_of(tab, ".sampler h2") == "0 of 6 in the pen"
+}
