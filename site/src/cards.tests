@@ -87,3 +87,22 @@ test "Space that's still held from a bite doesn't dismiss the head count" {
   tab.key_up("space")
   expect text_of(tab, ".sampler h2") == "0 of 6 in the pen"
 }
+
+test "a card waits for a fresh press, whatever key was held when it appeared" {
+  set_time_limit(120s)
+  key = each("space", "enter", "r", "p")
+  (button, title) = each(
+    ("Count heads", "0 of 6 in the pen"),
+    ("Pause", "Tea break"),
+    ("Friday, 0 of 3 buttons", "The Rams' Walk"),
+  )
+  tab = start_monday()
+  tab.key_down(key)
+  if key == "p" { tab.click("Back to work") }
+  tab.click(button)
+  for _ in 0..3 { tab.key_repeat(key) }
+  tab.key_up(key)
+  expect text_of(tab, ".sampler h2") == title
+  tab.press("space")
+  expect tab.count(css(".sampler")) == 0
+}
