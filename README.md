@@ -36,8 +36,8 @@ Distances are in the field's units, of which it's 960 by 600. The proofs about t
 
 **Stitches on the suit and stitches on the ground always add up to 200.**
 - Proved, of every value that the wool can take. Yarn that has snapped still lies on the ground and still counts. The stitches that a day's result gives as lost are the number on the ground.
-- Proved: during a day no stitch goes back on the suit, and none on the ground is moved, picked up or mended. The suit loses nothing unless a thread is running or a thorn has been found touching him. However gently he's steered, a step with a thorn touching him leaves a thread running, if there's any suit left. A thorn takes the side that's turned to it, and no other until that one is bare. Once all the yarn has snapped, it holds nobody back.
-- Only tested: finding the thorn, how many stitches a bramble or a running thread costs, where the yarn falls, and that it holds back a grazing, following or fleeing sheep, and for how long. No sheep's middle gets over yarn that hasn't snapped, even if he shoves it. That's checked on every step, and tested by generated play and on generated tangles.
+- Proved: during a day no stitch goes back on the suit, and none on the ground is moved, picked up or mended. A thread only starts when a thorn has been found touching him, and the suit loses nothing without one or the other. A bite takes 40 ticks, and leaves no thread running. However gently he's steered, a step with a thorn touching him leaves a thread running, if there's any suit left. A thorn takes the side that's turned to it, and no other until that one is bare. Once all the yarn has snapped, it holds nobody back.
+- Only tested: finding the thorn and passing on where it is, how many stitches a bramble or a running thread costs, where the yarn falls, and that it holds back a grazing, following or fleeing sheep, and for how long. No sheep's middle gets over yarn that hasn't snapped, even if he shoves it. That's checked on every step, and tested by generated play and on generated tangles.
 
 **A sheep counts as penned only while it's inside the gate.**
 - Proved: the head count, during the day and at its end, is the number of sheep whose middles are within the pen's four sides at that moment. A tick never moves the pen or changes the flock's size. The gate shuts when the whole flock has been inside for 90 ticks running, which is a second and a half, and a day ends by itself just then or after three minutes.

@@ -35,7 +35,8 @@ fn shortcut_for(event: KeyEvent, commands: [Command<Shortcut>]) -> Shortcut? {
 }
 
 pub fn press_key(event: KeyEvent) {
-  // A card's button takes the focus as it appears, and a key that was already down mustn't press it.
+  // A card's button takes the focus as it appears, and a key that was already down mustn't press
+  // it.
   if event.repeat and event.key is " " | "Enter" { event.prevent_default() }
 
   shortcut = shortcut_for(event, @available) else return

@@ -94,6 +94,11 @@ pub fn Pasture.can_bite(self) -> Bool { @wool.thread is not none and not @is_bit
 
 pub fn Pasture.start_biting(edit self) {
   claim identical(self, Pasture { ..old self, biting_ticks_left: @biting_ticks_left })
+  claim if old @wool.thread is not none and old @biting_ticks_left <= 0 {
+    @biting_ticks_left == 40
+  } else {
+    @biting_ticks_left == old @biting_ticks_left
+  }
 
   if @can_bite() { @biting_ticks_left = ticks_to_bite }
 }
@@ -139,7 +144,12 @@ pub fn Pasture.tick(edit self, steering: Steering) {
   claim @wool.has_only_unraveled_since(old @wool)
   claim if old @wool.thread is none
       and @field.thorn_touching(old @wolf.pose.place, wolf_radius) is none {
-    @wool.suit == old @wool.suit
+    @wool.suit == old @wool.suit and @wool.thread is none
+  }
+
+  // A bite counts down, and its last tick leaves no thread running.
+  claim if not old @is_over() and old @is_biting() {
+    @biting_ticks_left == old @biting_ticks_left - 1 and (@is_biting() or @wool.thread is none)
   }
 
   // However gently he's steered, he gets nowhere among thorns without being caught.
