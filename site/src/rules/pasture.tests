@@ -475,3 +475,28 @@ test "a lamb that he runs into isn't shoved through a fence that's still standin
   expect not pasture.wool.ground.any(stitch => stitch.is_snapped())
   expect pasture.flock[0].pose.place.x < 300.0
 }
+
+// How far south the first of the flock gets in half a second, as it flees east from 100 away.
+fn southward_swerve(flock: [Sheep]) -> F64 {
+  from = flock[0].pose.place
+  wolf = Pose { place: from - east * 100.0, facing: east }
+  var pasture = Pasture(open_field, wolf, wool_worn_to(Suit { face: 0 }), flock.list())
+  pasture.walk(Vec.zero(), 0.5)
+  pasture.flock[0].pose.place.y - from.y
+}
+
+test "a frightened sheep runs straight on its own, and swerves toward the flock or off the boundary" {
+  expect southward_swerve([sheep_at(300.0, 300.0)]) == 0.0
+  expect southward_swerve([sheep_at(300.0, 300.0), sheep_at(300.0, 400.0)]) > 2.0
+  expect southward_swerve([sheep_at(300.0, 300.0), sheep_at(300.0, 200.0)]) < -2.0
+  expect southward_swerve([sheep_at(300.0, 35.0)]) > 10.0
+}
+
+test "a shove leaves a sheep's whole body on its own side of a sound fence" (breed: Breed) {
+  sheep = sheep_at(280.0, 300.0, breed: breed)
+  var pasture = Pasture(open_field, start, fence_from(:face, 300.0, 100.0), [sheep])
+  while pasture.ticks < 90 and not pasture.wool.ground.any(stitch => stitch.is_snapped()) {
+    expect pasture.flock[0].pose.place.x < 300.5 - breed.radius
+    pasture.tick(Steering { heading: east })
+  }
+}
