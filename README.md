@@ -9,6 +9,14 @@ It's written in Stet, whose pages are experimental. It has been tried only in Ch
     stet test           # runs the tests, of which the page's need Chromium
     stet release        # writes the site to site/dist
 
+## Questions for the owner
+
+The spec leaves these open. Each says what the game does today.
+- **Should a wall hide him?** Sheep see him over walls and rails, and past other sheep. Otherwise a wall would cut off the pale and dark ground, and Friday would need new targets.
+- **Should a thorn catch a side that has no wool left?** It does, and pulls out the rump, then the flanks, then the hood. Otherwise a bare side would be a safe way to brush past brambles.
+- **May a cornered sheep slip past him?** A frightened one heads away from him, but a wall can turn that into a slide along it, and so bring it a few units nearer. Otherwise it would stay in the corner until he backed off.
+- **Which portrait should the album keep?** It's the latest of those with the most sheep, so a ragged full pen replaces a tidy one. Otherwise it could be the one with the most stitches.
+
 ## Playing
 
 | To | Do |
@@ -36,7 +44,7 @@ Distances are in the field's units, of which it's 960 by 600. The proofs about t
 
 **Stitches on the suit and stitches on the ground always add up to 200.**
 - Proved, of every value that the wool can take. Yarn that has snapped still lies on the ground and still counts. The stitches that a day's result gives as lost are the number on the ground.
-- Proved: during a day no stitch goes back on the suit, and none on the ground is moved, picked up or mended. A thread only starts when a thorn has been found touching him, and the suit loses nothing without one or the other. A bite takes 40 ticks, and leaves no thread running. However gently he's steered, a step with a thorn touching him leaves a thread running, if there's any suit left. A thorn takes the side that's turned to it, and no other until that one is bare. Once all the yarn has snapped, it holds nobody back.
+- Proved: during a day no stitch goes back on the suit, and none on the ground is moved, picked up or mended. A thread only starts when a thorn has been found touching him, and the suit loses nothing without one or the other. A bite takes 40 ticks, and leaves no thread running. However gently he's steered, a step with a thorn touching him leaves a thread running, unless he's biting or has no suit left. A thorn takes the side that's turned to it, and no other until that one is bare. Once all the yarn has snapped, it holds nobody back.
 - Only tested: finding the thorn and passing on where it is, how many stitches a bramble or a running thread costs, where the yarn falls, and that it holds back a grazing, following or fleeing sheep, and for how long. No sheep's middle gets over yarn that hasn't snapped, even if he shoves it. That's checked on every step, and tested by generated play and on generated tangles.
 
 **A sheep counts as penned only while it's inside the gate.**
