@@ -185,6 +185,8 @@ pub fn Pasture.tick(edit self, steering: Steering) {
   for number in 0..@flock.size {
     invariant @wool.has_only_unraveled_since(old @wool)
     invariant every i in number..@flock.size { identical(@flock[i], (old @flock)[i]) }
+
+    // Each sheep that has had its turn steered by the flock as it stood just then.
     invariant every i in 0..number {
       scene.has_steered((old @flock)[i], @flock[i], @flock[..i] + (old @flock)[i..])
     }

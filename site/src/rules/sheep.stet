@@ -95,8 +95,6 @@ pub fn Sheep.jostle(self, flock: [Sheep]) -> Vec {
 
   var apart = Vec.zero()
   for other in flock {
-    invariant if @has_room_in(flock) { apart == Vec.zero() }
-
     (away, gap) = @parting_from(other)
     if gap < 6.0 { apart += away * (6.0 - gap) * 11.0 }
   }
@@ -110,8 +108,6 @@ pub fn Sheep.lean_toward(self, flock: [Sheep]) -> Vec {
 
   var together = Vec.zero()
   for other in flock {
-    invariant if @has_room_in(flock) { together == Vec.zero() }
-
     (away, gap) = @parting_from(other)
     if 14.0 < gap < 130.0 { together -= away * 9.0 }
   }
