@@ -11,11 +11,9 @@ It's written in Stet, whose pages are experimental. It has been tried only in Ch
 
 ## Questions for the owner
 
-The spec leaves these open. Each says what the game does today.
-- **Should a wall hide him?** Sheep see him over walls and rails, and past other sheep. Otherwise a wall would cut off the pale and dark ground, and Friday would need new targets.
-- **Should a thorn catch a side that has no wool left?** It does, and pulls out the rump, then the flanks, then the hood. Otherwise a bare side would be a safe way to brush past brambles.
-- **May a cornered sheep slip past him?** A frightened one heads away from him, but a wall can turn that into a slide along it, and so bring it a few units nearer. Otherwise it would stay in the corner until he backed off.
-- **Which portrait should the album keep?** It's the latest of those with the most sheep, so a ragged full pen replaces a tidy one. Otherwise it could be the one with the most stitches.
+The ticket for unpicking and darning leaves these open. Each says what the game does today.
+- **Should a bite start the clock?** He can now unpick a thread before his first step, and biting it takes time, so that starts the clock. Otherwise he'd stay in the middle of the bite until he was steered.
+- **Should a darned hood fool the farmer's remark?** It doesn't: he calls you a credit to your species only if the hood has 26 kept stitches. Otherwise just the button would go by kept ones.
 
 ## Playing
 
@@ -24,13 +22,24 @@ The spec leaves these open. Each says what the game does today.
 | Trot | Use the arrow keys or WASD, or click, tap or drag on the field |
 | Walk sideways or backward | Hold Shift, or turn on Keep facing (F) |
 | Stop a run in the suit | Bite thread (Space), which holds you still for a moment |
+| Choose a side | Click or tap its gauge, or press 1 to 4 for the hood, left flank, right flank or rump |
+| Start a fence where you stand | Unpick (Q) |
+| Sew loose yarn onto the chosen side | Turn on Darn (E) |
 | Pause, start over or mute | P, R or M |
 
-WASD goes by where those keys are on a QWERTY keyboard, and the rest go by their letters. Where a layout puts both on one key, as Colemak does with R, that key only steers.
+WASD and 1 to 4 go by where those keys are on a QWERTY keyboard, and the rest go by their letters. Where a layout puts a letter on a key that steers, that key only steers, which leaves the button. Colemak does so with R, AZERTY with Q, and Dvorak with E. Every key works with Shift held. The clock waits for his first step, and choosing, Unpick and Darn don't start it.
 
-The suit has four sides of 50 stitches, and a side shows wolf once it's down to 25. The ground is pale where a sheep would see wool, and dark where it would see wolf. Sheep see him from anywhere in that circle, even over a wall, and they walk through brambles unharmed.
+The suit has four sides of 50 stitches, and a side shows wolf once it's down to 25. The ground is pale where a sheep would see wool, and dark where it would see wolf. Sheep see him from anywhere in that circle, over walls and rails and past other sheep, and they walk through brambles unharmed. A frightened one heads away from him, but a wall can turn that into a slide along it, so a cornered sheep may slip past him and come a few units nearer. A thorn catches even a side that has no wool left, and then pulls out the rump, the flanks and last the hood.
 
-A day ends when the whole flock has been in the pen for a second and a half, when you count heads, or after three minutes. A full pen wins a button, and there's one more for keeping enough stitches and one for being quick. They can be won on different tries. The suit is knitted up again for each try, though on two days some of it comes undone on the way to work.
+**One side is chosen,** and each try begins with the rump. It can be changed only during play, and that doesn't change a running thread.
+
+**Unpick** starts a thread from the chosen side, at his middle, and from then on it's like any other. He can't unpick while a thread runs, while he bites, or when that side has no stitches.
+
+**Darn** halves his pace. On every sixth tick since it was turned on, he picks up the nearest stitch whose middle is within 40 of his own, or the latest laid if there's a tie, and it's at once part of the chosen side. Snapped yarn stays where it lies, and worn yarn is as good as new when it's laid again. Darning turns itself off when a thread starts or the chosen side is full, which includes choosing a full one. It can't be turned on then, or while he bites. A pause keeps it, and a new try begins with it off.
+
+**A darn fools the sheep, but not the farmer.** A stitch on the suit is *kept* if it has never left it in this try, even on the way to work, and otherwise it's *darned*. Sheep go by both together, and a thread pulls out a side's darned stitches first. The button for stitches counts only kept ones, and a darned suit is never "Every Inch a Sheep".
+
+A day ends when the whole flock has been in the pen for a second and a half, when you count heads, or after three minutes. A full pen wins a button, and there's one more for keeping enough stitches and one for being quick. They can be won on different tries. The album keeps the latest portrait of those with the most sheep, darns and all, so a ragged full pen replaces a tidy one. The suit is knitted up again for each try, though on two days some of it comes undone on the way to work.
 
 ## The rules that it keeps
 
