@@ -294,12 +294,13 @@ test "the sun sets after three minutes" {
   expect pasture.outcome() == Outcome { penned: 0, flock_size: 1, suit: Suit {}, seconds: 180 }
 }
 
-// Wool that has been pulled down to `suit`, with its yarn well away from the field.
+// Wool that has been pulled down and darned to `suit`, with its yarn well away from the field.
 fn wool_worn_to(suit: Suit) -> Wool {
   var wool = Wool()
   for side in Side.all {
-    pulled = F64(50 - suit.stitches(side)) * 8.0 + 1.0
+    pulled = F64(50 - suit.kept(side)) * 8.0 + 1.0
     wool.unravel_along(side, [vec(-100.0, 0.0), vec(-100.0, pulled)])
+    for i in 0..suit.darned(side) { wool.darn(side, vec(-100.0, F64(i) * 8.0)) }
   }
 
   wool

@@ -8,10 +8,15 @@ pub const stitch_length = 8.0
 // A sheep that leans on the yarn wears all of it that's this near, so it makes a gap that it fits.
 const strain_reach = 26.0
 
+// He can darn with a stitch whose middle is this near to his own.
+pub const darning_reach = 40.0
+
 // One stitch's worth of yarn on the ground. It's a fence until its wear reaches 1, and it snaps.
 pub data Stitch { from: Vec, to: Vec, wear: F64 = 0.0 }
 
 pub fn Stitch.is_snapped(self) -> Bool { @wear >= 1.0 }
+
+fn Stitch.middle(self) -> Vec { @from.mix(@to, 0.5) }
 
 // Whether a step would go over this stitch or onto it. One that starts on its line is stepping off.
 fn Stitch.bars(self, from: Vec, to: Vec) -> Bool {
@@ -115,6 +120,30 @@ fn Wool.lay_stitch_toward(edit self, place: Vec) {
   @thread = @suit.side_to_unravel(side).map(next => Thread { side: next, end: to })
 }
 
+// Which stitch of the ground he'd pick up from `place`: the nearest in reach that hasn't snapped,
+// or the latest laid of those that tie.
+pub fn Wool.stitch_to_darn(self, place: Vec) -> Int? {
+  var nearest: Int? = none, least_gap = darning_reach
+  for i, stitch in @ground {
+    gap = distance(stitch.middle(), place)
+    if gap <= least_gap and not stitch.is_snapped() {
+      nearest = i
+      least_gap = gap
+    }
+  }
+
+  nearest
+}
+
+// Sews one stitch of the ground onto a side, if there's one that he can use from `place`.
+pub fn Wool.darn(edit self, side: Side, place: Vec) {
+  proved require not @suit.is_full(side)
+
+  taken = @stitch_to_darn(place) else return
+  _ = @ground.remove(taken)
+  @suit.darn_stitch(side)
+}
+
 // Where the yarn leaves a sheep that tries to stand at `place`.
 pub fn Wool.hold_back(self, place: Vec, radius: F64) -> Vec {
   // Yarn that has snapped is no fence.
@@ -145,6 +174,6 @@ pub fn Wool.strain(edit self, place: Vec, wear: F64) {
   claim @suit == old @suit and @has_only_unraveled_since(old self)
 
   for edit stitch in @ground {
-    if distance(stitch.from.mix(stitch.to, 0.5), place) < strain_reach { stitch.wear += wear }
+    if distance(stitch.middle(), place) < strain_reach { stitch.wear += wear }
   }
 }

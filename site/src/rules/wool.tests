@@ -1,4 +1,5 @@
 import ./geometry { vec }
+import ./suit { Darns }
 
 fn snagged(side: Side) -> Wool {
   var wool = Wool()
@@ -60,4 +61,54 @@ test "yarn snaps only near the strain, and stays on the ground" {
   wool.strain(vec(200.0, 0.0), 0.5)
   expect wool.ground.count(stitch => stitch.is_snapped()) == 6
   expect wool.ground.size == 50
+}
+
+// A side's first `count` stitches, laid east from 0, so that their middles are at 4, 12, 20 and on.
+fn laid_east(side: Side, count: Int) -> Wool {
+  var wool = Wool()
+  wool.unravel_along(side, [vec(0.0, 0.0), vec(F64(count) * 8.0 + 1.0, 0.0)])
+  wool
+}
+
+fn middles(wool: Wool) -> List<F64> {
+  wool.ground.map(stitch => (stitch.from.x + stitch.to.x) / 2.0)
+}
+
+test "he darns with the nearest stitch, or the later of two that tie, whichever side it came from" {
+  var wool = laid_east(:left, 5)
+  wool.unravel_along(:rump, [vec(500.0, 0.0), vec(517.0, 0.0)])
+  wool.darn(:rump, vec(11.0, 3.0))
+  expect middles(wool) == [4.0, 20.0, 28.0, 36.0, 504.0, 512.0]
+  wool.darn(:rump, vec(24.0, 3.0))
+  expect middles(wool) == [4.0, 20.0, 36.0, 504.0, 512.0]
+  expect wool.suit == Suit { left: 45, darns: Darns { rump: 2 } }
+}
+
+test "he reaches a stitch whose middle is 40 away, and no further" {
+  var wool = laid_east(:rump, 1)
+  wool.darn(:rump, vec(44.01, 0.0))
+  expect wool.suit == Suit { rump: 49 }
+  wool.darn(:rump, vec(44.0, 0.0))
+  expect wool.suit == Suit { darns: Darns { rump: 1 } } and wool.ground.is_empty()
+}
+
+test "a thread pulls out a side's darned stitches before its kept ones" {
+  var wool = laid_east(:left, 30)
+  for i in 0..30 { wool.darn(:left, vec(F64(i) * 8.0, 0.0)) }
+  expect (wool.suit.kept(:left), wool.suit.darned(:left)) == (20, 30)
+  wool.snag(:left, vec(0.0, 0.0))
+  wool.pull_to(vec(81.0, 0.0))
+  expect (wool.suit.kept(:left), wool.suit.darned(:left)) == (20, 20)
+  wool.pull_to(vec(281.0, 0.0))
+  expect (wool.suit.kept(:left), wool.suit.darned(:left)) == (15, 0)
+}
+
+test "worn yarn can be darned with, and is as good as new when it's laid again" {
+  var wool = laid_east(:rump, 1)
+  wool.strain(vec(4.0, 0.0), 0.99)
+  wool.darn(:rump, vec(0.0, 0.0))
+  expect wool.ground.is_empty()
+  wool.snag(:rump, vec(0.0, 0.0))
+  wool.pull_to(vec(9.0, 0.0))
+  expect wool.ground.map(stitch => stitch.wear) == [0.0] and wool.suit == Suit { rump: 49 }
 }
