@@ -41,6 +41,7 @@ pub type Pasture {
   pub readonly ticks: Int = 0,
   pub readonly biting_ticks_left: Int = 0,
   pub readonly ticks_all_in: Int = 0,
+  pub readonly chosen: Side = :rump,  // The side that he unpicks or darns.
   barriers: List<Capsule>,
 }
   // The gate never starts to shut, or stays shut, with a sheep outside it.
@@ -101,6 +102,16 @@ pub fn Pasture.start_biting(edit self) {
   }
 
   if @can_bite() { @biting_ticks_left = ticks_to_bite }
+}
+
+pub fn Pasture.choose(edit self, side: Side) { @chosen = side }
+
+fn Pasture.has_paws_free(self) -> Bool { @wool.thread is none and not @is_biting() }
+
+pub fn Pasture.can_unpick(self) -> Bool { @has_paws_free() and @wool.suit.stitches(@chosen) > 0 }
+
+pub fn Pasture.unpick(edit self) {
+  if @can_unpick() { @wool.snag(@chosen, @wolf.pose.place) }
 }
 
 // What the flock has to go by, which doesn't change while the sheep take their turns.
