@@ -23,6 +23,10 @@ pub const ticks_to_shut_gate = ticks_per_second * 3 / 2
 // The share of his speed that he keeps while he pushes through brambles.
 const bramble_drag = 0.62
 
+// While he darns, he keeps this share of his speed, and picks up a stitch once in this many ticks.
+const darning_drag = 0.5
+const ticks_to_darn = 6
+
 // However hard a sheep is shoved, it moves no further than this in a tick.
 const longest_step = 3.5
 
@@ -42,11 +46,17 @@ pub type Pasture {
   pub readonly biting_ticks_left: Int = 0,
   pub readonly ticks_all_in: Int = 0,
   pub readonly chosen: Side = :rump,  // The side that he unpicks or darns.
+  ticks_darning: Int? = none,         // Since darning was turned on, or none while it's off.
   barriers: List<Capsule>,
 }
   // The gate never starts to shut, or stays shut, with a sheep outside it.
   claim if @ticks_all_in > 0 {
     every sheep in @flock { @field.pen.holds(sheep.pose.place) }
+  }
+
+  // He never darns while a thread runs, while he bites, or onto a side that's full.
+  claim if @ticks_darning is not none {
+    @wool.thread is none and @biting_ticks_left <= 0 and @wool.suit.stitches(@chosen) < 50
   }
 
 pub fn Pasture.new(field: Field, start: Pose, take wool: Wool, take flock: List<Sheep>) -> Pasture {
@@ -104,14 +114,31 @@ pub fn Pasture.start_biting(edit self) {
   if @can_bite() { @biting_ticks_left = ticks_to_bite }
 }
 
-pub fn Pasture.choose(edit self, side: Side) { @chosen = side }
+pub fn Pasture.choose(edit self, side: Side) {
+  @chosen = side
+  if @wool.suit.is_full(side) { @ticks_darning = none }
+}
 
 fn Pasture.has_paws_free(self) -> Bool { @wool.thread is none and not @is_biting() }
 
 pub fn Pasture.can_unpick(self) -> Bool { @has_paws_free() and @wool.suit.stitches(@chosen) > 0 }
 
 pub fn Pasture.unpick(edit self) {
-  if @can_unpick() { @wool.snag(@chosen, @wolf.pose.place) }
+  if @can_unpick() { @snag(@chosen, @wolf.pose.place) }
+}
+
+// A thread puts an end to darning, even one that uses up the suit within the tick.
+fn Pasture.snag(edit self, side: Side, place: Vec) {
+  @wool.snag(side, place)
+  if @wool.thread is not none { @ticks_darning = none }
+}
+
+pub fn Pasture.is_darning(self) -> Bool { @ticks_darning is not none }
+
+pub fn Pasture.can_darn(self) -> Bool { @has_paws_free() and not @wool.suit.is_full(@chosen) }
+
+pub fn Pasture.toggle_darning(edit self) {
+  @ticks_darning = if @can_darn() and not @is_darning() { 0 } else { none }
 }
 
 // What the flock has to go by, which doesn't change while the sheep take their turns.
@@ -186,6 +213,7 @@ pub fn Pasture.tick(edit self, steering: Steering) {
   // The gate's count is put aside while the sheep move, and goes on only if they're all still in.
   ticks_all_in = replace(edit @ticks_all_in, 0)
   @ticks += 1
+  @darn()
   @move_wolf(if @is_biting() { Steering {} } else { steering })
   if @is_biting() {
     @biting_ticks_left -= 1
@@ -208,11 +236,18 @@ pub fn Pasture.tick(edit self, steering: Steering) {
   if @head_count() == @flock.size { @ticks_all_in = ticks_all_in + 1 }
 }
 
+fn Pasture.darn(edit self) {
+  ticks = (@ticks_darning else return) + 1
+  if ticks % ticks_to_darn == 0 { @wool.darn(@chosen, @wolf.pose.place) }
+  @ticks_darning = if @wool.suit.is_full(@chosen) { none } else { ticks }
+}
+
 fn Pasture.move_wolf(edit self, steering: Steering) {
   @wolf.steer(steering)
   before = @wolf.pose.place
   thorn = @field.thorn_touching(before, wolf_radius)
-  drag = if thorn is none { 1.0 } else { bramble_drag }
+  thorn_drag = if thorn is none { 1.0 } else { bramble_drag }
+  drag = if @is_darning() { thorn_drag * darning_drag } else { thorn_drag }
   @wolf.pose.place = clear_of(@barriers, before + @wolf.velocity * drag * tick_seconds, wolf_radius)
   step = distance(before, @wolf.pose.place)
   @wolf.distance_walked += step
@@ -238,7 +273,7 @@ fn Pasture.tangle_on(edit self, thorn: Vec) {
   claim @wool.thread is not none or @wool.suit.total() == 0
 
   wolf = @wolf.pose
-  @wool.snag(wolf.side_toward(thorn), wolf.place + direction(wolf.place, thorn) * wolf_radius)
+  @snag(wolf.side_toward(thorn), wolf.place + direction(wolf.place, thorn) * wolf_radius)
   @wool.pull_to(wolf.place + from_angle(@wolf.distance_walked / 4.0) * 14.0)
 }
 
