@@ -6,7 +6,7 @@ pub fn clock_text(seconds: Int) -> Text { "{seconds / 60}:{(seconds % 60).zero_p
 fn goal_text(award: Award, targets: Targets) -> Text {
   match award {
     :full_flock => "Pen the whole flock"
-    :tidy_suit => "…with {targets.stitches} stitches still on"
+    :tidy_suit => "…with {targets.stitches} stitches kept"
     :brisk_work => "…in {clock_text(targets.seconds)} or less"
   }
 }

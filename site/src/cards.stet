@@ -46,7 +46,7 @@ pub view HeadCount(outcome: Outcome) {
       <Heads outcome={outcome}/>
       <blockquote>"“{farmers_remark(outcome)}”" <cite>"The farmer"</cite></blockquote>
       <p class="remains">
-        "He still wears {outcome.suit.total().with_noun("stitch", "stitches")}, and left {outcome.stitches_lost()} in the field."
+        "Stitches: {outcome.suit.total_kept()} kept, {outcome.suit.total_darned()} darned and {outcome.stitches_lost()} on the ground."
       </p>
       <Goals targets={game.job.targets} won={outcome.awards(game.job.targets)}/>
       <WhatNext is_full_flock={outcome.is_full_flock()}/>

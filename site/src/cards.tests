@@ -14,7 +14,7 @@ test "a full pen ends the day with a head count and a portrait, and leads on to 
   win_monday(tab)
   expect text_of(tab, ".sampler h2") == "6 of 6 in the pen"
   expect tab.texts(css(".heads span")) == ["1", "2", "3", "4", "5", "6"]
-  expect text_of(tab, ".remains") == "He still wears 200 stitches, and left 0 in the field."
+  expect text_of(tab, ".remains") == "Stitches: 200 kept, 0 darned and 0 on the ground."
   expect tab.count(css(".goals li.won")) == 3
   expect tab.is_visible(role(:img, "Portrait: Every Inch a Sheep"))
 
@@ -35,7 +35,7 @@ test "counting heads early shows who's missing, and what remains of the suit" {
   expect text_of(tab, ".sampler h2") == "0 of 6 in the pen"
     and tab.count(css(".heads .missing")) == 6
   expect text_of(tab, ".remains")
-    == "He still wears {on_suit} stitches, and left {on_ground} in the field."
+    == "Stitches: {on_suit} kept, 0 darned and {on_ground} on the ground."
   expect tab.count(css(".goals li.won")) == 0
 
   // His trousers and the left of his cardigan are in the heap, and he still has the right.

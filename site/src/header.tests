@@ -11,7 +11,7 @@ test "any day can be chosen, even in the middle of another, and some begin half 
   expect text_of(tab, ".ledger") == "50 on the suit + 150 on the ground = 200 stitches"
   expect tab.is_visible(role(:img, "Portrait: Wolf in Sheep's Trousers"))
   expect tab.texts(css(".goals li"))
-    == ["Pen the whole flock", "…with 50 stitches still on", "…in 0:25 or less"]
+    == ["Pen the whole flock", "…with 50 stitches kept", "…in 0:25 or less"]
 }
 
 test "a win outlasts a worse try and a reload, and he picks up on the next day" {
@@ -45,7 +45,7 @@ test "a day's buttons go by its own targets" {
   send_wolf(tab, 810.0, 100.0, 6s)
 
   // That's within Tuesday's 150 stitches and 20 seconds, but not Monday's 200 and 15.
-  expect text_of(tab, ".remains") == "He still wears 163 stitches, and left 37 in the field."
+  expect text_of(tab, ".remains") == "Stitches: 163 kept, 0 darned and 37 on the ground."
   expect text_of(tab, ".time") == "0:16" and tab.count(css(".goals li.won")) == 3
   expect tab.is_visible("Tuesday, 3 of 3 buttons") and tab.is_visible("Monday, 0 of 3 buttons")
 }
@@ -71,6 +71,35 @@ test "opening the album stops the clock" {
 test "an album with an impossible flock in it is set aside" {
   tab = open_blank_tab()
   portrait = `{"penned":99999999,"flock_size":99999999,"suit":{},"seconds":1}`
+  tab.store(:local, "album", `{"entries":{"monday":{"awards":[],"portrait":` + portrait + "}}}")
+  tab.visit("/")
+  tab.click("Album")
+  expect tab.count(css(".empty-hoop")) == 7
+}
+
+test "an album from before there was darning opens with its buttons and portraits, undarned" {
+  tab = open_blank_tab()
+  tab.store(
+    :local,
+    "album",
+    `{"entries":{"monday":{"portrait":{"penned":6,"flock_size":6,`
+      + `"suit":{"face":50,"left":50,"right":50,"rump":50},"seconds":12},`
+      + `"awards":["full_flock","tidy_suit","brisk_work"]},`
+      + `"tuesday":{"portrait":{"penned":8,"flock_size":8,`
+      + `"suit":{"face":31,"left":50,"right":50,"rump":0},"seconds":41},"awards":["full_flock"]}}}`,
+  )
+  tab.visit("/")
+  tab.click("Album")
+  expect text_of(tab, ".award-count") == "4 of 21 buttons sewn on"
+  expect tab.texts(css("figcaption"))[..2]
+    == ["Monday 6 of 6 sheep, 200 stitches", "Tuesday 8 of 8 sheep, 131 stitches"]
+  expect tab.is_visible(role(:img, "Portrait: Every Inch a Sheep"))
+  expect tab.is_visible(role(:img, "Portrait: Best Seen from the Front"))
+}
+
+test "an album with more darns on a side than stitches is set aside" {
+  tab = open_blank_tab()
+  portrait = `{"penned":1,"flock_size":6,"suit":{"left":3,"darns":{"left":4}},"seconds":1}`
   tab.store(:local, "album", `{"entries":{"monday":{"awards":[],"portrait":` + portrait + "}}}")
   tab.visit("/")
   tab.click("Album")

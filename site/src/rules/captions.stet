@@ -1,9 +1,10 @@
 // The words that go with the end of a day.
 import ./outcome { Outcome }
-import ./suit { Suit, original_stitches }
+import ./suit { Suit, original_stitches, stitches_per_side }
 
 pub fn portrait_title(suit: Suit) -> Str {
-  if suit.total() == original_stitches { return "Every Inch a Sheep" }
+  if suit.total_kept() == original_stitches { return "Every Inch a Sheep" }
+  if suit.total() == original_stitches { return "Make Do and Mend" }
   if suit.total() == 0 { return "Nude with Crook" }
   title_by_wool(
     suit.is_woolly(:face),
@@ -27,7 +28,9 @@ table title_by_wool(face: Bool, left: Bool, right: Bool, rump: Bool) -> Str {
 
 pub fn farmers_remark(outcome: Outcome) -> Str {
   missing = outcome.flock_size - outcome.penned
-  if missing == 0 and outcome.suit.is_woolly(:face) {
+
+  // A darned hood doesn't fool him.
+  if missing == 0 and outcome.suit.kept(:face) > stitches_per_side / 2 {
     return "All in! You're a credit to your species."
   }
 

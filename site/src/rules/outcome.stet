@@ -27,7 +27,7 @@ pub fn Outcome.earns(self, award: Award, targets: Targets) -> Bool {
 
   @is_full_flock() and match award {
     :full_flock => true
-    :tidy_suit => @suit.total() >= targets.stitches
+    :tidy_suit => @suit.total_kept() >= targets.stitches
     :brisk_work => @seconds <= targets.seconds
   }
 }
