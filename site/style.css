@@ -17,6 +17,7 @@
   --ink: #2e2733;
   --faded: #6b5d52;
   --berry: #b23a2a;
+  --darn: #2f6fb3;
   --gold: #f0c04f;
   --navy: #263845;
 }

@@ -101,6 +101,6 @@ test "each gauge is as full as its own side" {
   tab = open_game()
   tab.click("Thursday, 0 of 3 buttons")
   expect tab.texts(css(".gauges .bare")) == ["Rump 0, wolf"]
-  expect tab.attribute(css(".bare .gauge div"), "style") == "width: 0%;"
-  expect tab.attribute(css(".gauges li:first-child .gauge div"), "style") == "width: 100%;"
+  expect tab.attribute(css(".bare .gauge .kept"), "style") == "width: 0%;"
+  expect tab.attribute(css(".gauges li:first-child .gauge .kept"), "style") == "width: 100%;"
 }

@@ -18,3 +18,20 @@ test "in any layout, a key that steers does nothing else, and any other goes by 
     expect shortcut_for(KeyEvent { key, code, shift }, all) == command.id
   }
 }
+
+test "1 to 4 choose a side whatever they type, as with Shift held or on an AZERTY keyboard" (
+  shift: Bool,
+) {
+  (digit, side, signs) = each(
+    (1, Side.face, ["!", "&", "End"]),
+    (2, Side.left, ["@", "é", "ArrowDown"]),
+    (3, Side.right, ["£", "\"", "PageDown"]),
+    (4, Side.rump, ["$", "'", "ArrowLeft"]),
+  )
+  for code in ["Digit{digit}", "Numpad{digit}"] {
+    for key in signs {
+      expect shortcut_for(KeyEvent { key, code, shift }, all) == :choose(side)
+      expect shortcut_for(KeyEvent { key, code, shift, ctrl: true }, all) is none
+    }
+  }
+}

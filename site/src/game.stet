@@ -4,6 +4,8 @@ import ./controls
 import ./rules/album { Album }
 import ./rules/clock { tick_seconds }
 import ./rules/cues { Tally, cues_between }
+import ./rules/pasture { Pasture }
+import ./rules/suit { Side }
 import ./rules/week { Day }
 import ./sound
 
@@ -45,13 +47,27 @@ pub fn pause() {
   controls.let_go()
 }
 
-pub fn bite() {
-  if @phase != :playing { return }
-  @pasture.start_biting()
+fn change_aloud(change: fn(edit Pasture)) {
+  before = Tally.of(@pasture)
+  change(edit @pasture)
+  for cue in cues_between(before, Tally.of(@pasture)) { sound.play(cue) }
+}
 
-  // The button is about to be disabled, and would then keep the keys from the page.
+fn command(change: fn(edit Pasture)) {
+  if @phase != :playing { return }
+  change_aloud(change)
+
+  // The button may soon be disabled, and would then keep the keys from the page.
   Window.focus("field")
 }
+
+pub fn bite() { command(it => it.start_biting()) }
+
+pub fn choose(side: Side) { command(it => it.choose(side)) }
+
+pub fn unpick() { command(it => it.unpick()) }
+
+pub fn toggle_darning() { command(it => it.toggle_darning()) }
 
 pub fn count_heads() {
   if @phase is :briefing | :counted { return }
@@ -60,13 +76,12 @@ pub fn count_heads() {
   @saved.change(it => it.record(today, outcome, targets))
 }
 
-// The day waits for his first step, so that there's time to look the field over.
+// The day waits for his first step, so that there's time to look the field over. A bite takes
+// time, so that starts it too.
 fn tick() {
   steering = controls.steering(@pasture.wolf.pose.place)
-  if @pasture.ticks == 0 and steering.heading.length() == 0.0 { return }
-  before = Tally.of(@pasture)
-  @pasture.tick(steering)
-  for cue in cues_between(before, Tally.of(@pasture)) { sound.play(cue) }
+  if @pasture.ticks == 0 and steering.heading.length() == 0.0 and not @pasture.is_biting() { return }
+  change_aloud(it => it.tick(steering))
 }
 
 task run_day {

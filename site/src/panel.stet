@@ -38,20 +38,9 @@ view Tallies() {
 
 view SuitGauges() {
   live suit = game.pasture.wool.suit
-  live running_side = game.pasture.wool.thread?.side
 
   <ul class="gauges">
-    for side in Side.all {
-      <li class.bare={not @suit.is_woolly(side)} class.running={@running_side == side}>
-        <b>{side.label}</b>
-        <span>
-          " {@suit.stitches(side)}, " if @suit.is_woolly(side) { "woolly" } else { "wolf" }
-        </span>
-        <div class="gauge">
-          <div style.width="{@suit.stitches(side) * 100 / stitches_per_side}%"></div>
-        </div>
-      </li>
-    }
+    for side in Side.all { <Gauge side={side}/> }
   </ul>
   <p class="ledger">
     <span><b>"{@suit.total()}"</b>" on the suit"</span>
@@ -62,12 +51,38 @@ view SuitGauges() {
   </p>
 }
 
+fn percent(stitches: Int) -> Int { stitches * 100 / stitches_per_side }
+
+view Gauge(side: Side) {
+  live suit = game.pasture.wool.suit
+
+  <li class.bare={not @suit.is_woolly(side)} class.running={game.pasture.wool.thread?.side == side}>
+    <button
+      class="plain"
+      aria-pressed={game.pasture.chosen == side}
+      disabled={game.phase != :playing}
+      on.pointerdown={game.choose(side)}
+      on.click={game.choose(side)}
+    >
+      <b>{side.label}</b>
+      <span class="count">
+        " {@suit.stitches(side)}, " if @suit.is_woolly(side) { "woolly" } else { "wolf" }
+        if @suit.darned(side) > 0 { <small>", {@suit.darned(side)} darned"</small> }
+      </span>
+      <span class="gauge">
+        <span class="kept" style.width="{percent(@suit.kept(side))}%"></span>
+        <span class="darned" style.width="{percent(@suit.darned(side))}%"></span>
+      </span>
+    </button>
+  </li>
+}
+
 view Buttons() {
   live is_playing = game.phase == :playing
   live can_bite = @is_playing and game.pasture.can_bite()
 
   <div class="buttons">
-    // A second finger doesn't make a click, so he bites as soon as the button is pressed.
+    // A second finger doesn't make a click, so the first three act as soon as they're pressed.
     <button
       class.primary={@can_bite}
       disabled={not @can_bite}
@@ -75,6 +90,23 @@ view Buttons() {
       on.click={game.bite()}
     >
       <Icon name={icons.scissors}/>"Bite thread" <kbd aria-hidden="true">"Space"</kbd>
+    </button>
+    <button
+      disabled={not (@is_playing and game.pasture.can_unpick())}
+      on.pointerdown={if event.button == 0 { game.unpick() }}
+      on.click={game.unpick()}
+    >
+      <Icon name={icons.spline}/>"Unpick" <kbd aria-hidden="true">"Q"</kbd>
+    </button>
+    // A pointer's click would turn it back again, so only a click by a key counts.
+    <button
+      aria-pressed={game.pasture.is_darning()}
+      disabled={not (@is_playing and game.pasture.can_darn())}
+      on.pointerdown={if event.button == 0 { game.toggle_darning() }}
+      on.mousedown={event.prevent_default()}
+      on.click={if event.click_count == 0 { game.toggle_darning() }}
+    >
+      <Icon name={icons.spool}/>"Darn" <kbd aria-hidden="true">"E"</kbd>
     </button>
     <button
       aria-pressed={controls.is_sidling}

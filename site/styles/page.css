@@ -74,6 +74,6 @@ h1 {
   box-shadow: 0 8px 24px rgb(0 0 0 / 0.35);
 }
 
-.panel button:not(.primary, [aria-pressed="true"]), .sampler button:not(.primary) {
+.buttons button:not(.primary, [aria-pressed="true"]), .sampler button:not(.primary) {
   background-color: #ebdcbd;
 }

@@ -4,8 +4,8 @@
   display: flex;
   flex-direction: column;
   justify-content: space-between;
-  gap: 0.6rem;
-  padding: 1.2rem 1.25rem;
+  gap: 0.4rem;
+  padding: 1.05rem 1.25rem;
   font-variant-numeric: tabular-nums;
 }
 
@@ -28,20 +28,53 @@
 
 .gauges {
   display: grid;
-  gap: 0.55rem;
-  margin: 0;
+  gap: 0.1rem;
+  margin: 0 -0.35rem;
   padding: 0;
   font-size: 0.85rem;
   list-style: none;
 }
 
 .gauges li {
-  display: grid;
-  grid-template-columns: 1fr auto;
   margin: 0;
+  counter-increment: side;
 }
 
-.gauges .bare span {
+.gauges button {
+  display: grid;
+  grid-template-columns: 1fr auto;
+  align-items: baseline;
+  gap: 0;
+  width: 100%;
+  min-height: 0;
+  padding: 0.1rem 0.35rem 0.3rem;
+  border-radius: 8px;
+  color: var(--ink);
+  font: inherit;
+  text-align: start;
+  white-space: nowrap;
+  opacity: 1;
+}
+
+.gauges [aria-pressed="true"] {
+  background: #f9dc8c;
+  box-shadow: 0 0 0 2px var(--navy);
+}
+
+/* The key that chooses the side */
+.gauges b::before {
+  content: counter(side) " ";
+  color: var(--faded);
+  font-size: 0.7rem;
+  font-weight: 400;
+}
+
+.gauges small {
+  color: #1f5188;
+  font-size: 0.8em;
+}
+
+.gauges .bare .count {
   color: var(--berry);
   font-weight: 700;
 }
@@ -49,6 +82,7 @@
 /* Wool lies over gray fur. The notch in the middle is where a side starts to show wolf. */
 .gauge {
   position: relative;
+  display: flex;
   grid-column: 1 / -1;
   height: 16px;
   overflow: hidden;
@@ -57,9 +91,16 @@
   background: #666b7e;
 }
 
-.gauge div {
-  height: 100%;
+.gauge .kept {
   background: radial-gradient(ellipse 4.5px 2.8px, #fffdf5 80%, #d8c59c) 0 0 / 8px 6px;
+}
+
+.gauge .darned {
+  --strand: transparent 0 3px, var(--cream) 3px 4.5px;
+  background:
+    repeating-linear-gradient(50deg, var(--strand)),
+    repeating-linear-gradient(-35deg, var(--strand)),
+    var(--darn);
 }
 
 .gauge::after {
@@ -90,14 +131,26 @@
 }
 
 .buttons {
-  display: grid;
+  display: flex;
+  flex-wrap: wrap;
   gap: 0.35rem;
+  touch-action: manipulation;
 }
 
-.buttons button { justify-content: start }
+.buttons button {
+  flex: auto;
+  justify-content: start;
+  gap: 0.3rem;
+  padding-inline: 0.4rem;
+  font-size: 0.8rem;
+}
+
+/* Bite thread and Keep facing have a row each, and the rest go in pairs. */
+.buttons button:nth-child(3n + 1) { flex-basis: 100% }
 
 .buttons kbd {
   margin-left: auto;
+  padding-inline: 0.15rem;
   font-size: 0.7rem;
 }
 

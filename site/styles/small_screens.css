@@ -11,7 +11,7 @@
     background: var(--navy);
   }
 
-  .game.playing > header, .buttons kbd { display: none }
+  .game.playing > header, .buttons :is(kbd, svg), .gauges b::before { display: none }
 
   .veil {
     position: fixed;
@@ -43,19 +43,32 @@
 
   .tallies dt { font-size: 0.62rem }
 
-  .gauges { grid-template-columns: 1fr 1fr; gap: 0.2rem 0.6rem; font-size: 0.68rem }
+  .gauges { grid-template-columns: 1fr 1fr; gap: 2px; margin-inline: -0.25rem; font-size: 0.65rem }
+
+  .gauges button { padding-inline: 0.25rem }
 
   .gauge { height: 12px }
 
   .ledger b, .ledger i { font-size: 1rem }
 
-  .buttons { grid-template-columns: 1fr 1fr }
+  .buttons { display: grid; grid-template-columns: repeat(3, 1fr); gap: 0.25rem }
 
-  .buttons button { justify-content: center; gap: 0.25rem; padding-inline: 0; font-size: 0.8rem }
+  .buttons button {
+    justify-content: center;
+    padding: 0;
+    font-size: 0.75rem;
+    line-height: 1.05;
+    white-space: normal;
+  }
 
   .game { --stage-width: min(100vw - var(--panel-width) - 1.5rem, (100dvh - 2.6rem) * 1.6) }
 
   .sampler:not(.brief) { grid-template-columns: 1fr 1.7fr }
+}
+
+/* Beside the field, a gauge has room to show its darns, but only a screen reader gets their number. */
+@media (max-width: 66rem) and (orientation: landscape), (max-height: 38rem) and (orientation: landscape) {
+  .gauges small { position: absolute; clip-path: inset(50%); width: 1px; overflow: hidden }
 }
 
 @media (max-width: 66rem) and (orientation: portrait) {
@@ -65,7 +78,7 @@
 
   .week button { flex: 1; padding-inline: 0 }
 
-  .stage { width: min(100%, (100dvh - 14.6rem) / 1.6); margin: auto }
+  .stage { width: min(100%, (100dvh - 15.4rem) / 1.6); margin: auto }
 
   .canvases { aspect-ratio: 600 / 960 }
 
@@ -81,9 +94,7 @@
 
   .gauges, .buttons { grid-column: 1 / -1 }
 
-  .buttons { grid-template-columns: repeat(4, auto) }
-
-  .buttons svg { display: none }
+  .buttons { grid-template-columns: repeat(6, 1fr) }
 
   .advice { min-height: 2.3em }
 }
