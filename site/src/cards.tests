@@ -74,6 +74,7 @@ test "the sun sets after three minutes, with half a minute's warning" {
   hold(tab, "up", 600ms)
   wait(160s)
   expect tab.is_visible("Sunset in") and text_of(tab, ".time") == "0:20"
+  expect text_of(tab, ".late .target") == "2:40 of 0:15"
   wait(20s)
   expect tab.is_visible("Monday's head count, after 3:00")
 }

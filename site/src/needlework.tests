@@ -112,6 +112,15 @@ test "a bramble turns darning off, and E and Q do nothing until he has bitten th
   expect is_darning(tab) and tab.count(css(".running")) == 0
 }
 
+test "the kept stitches and the time show beside their targets, and darns don't count as kept" {
+  tab = start_thursday(open_game())
+  tab.press("e")
+  send_wolf(tab, 130.0, 80.0, 3s)
+  [on_suit, _, _] = tab.texts(css(".ledger b")) else panic("the sum has another form")
+  expect on_suit.to_int() is some(171..=180)
+  expect tab.texts(css(".tallies dd")) == ["0 of 9", "150", "target 150", "0:03", "target 0:25"]
+}
+
 test "he unpicks a flank, darns it back and fills the pen, and the album remembers" {
   set_time_limit(120s)
   tab = start_monday()

@@ -25,12 +25,22 @@ view Tallies() {
         "{game.pasture.head_count()}" <small>" of {game.pasture.flock.size}"</small>
       </dd>
     </div>
+    <div>
+      <dt>"Kept"</dt>
+      <dd class="kept-count">"{game.pasture.wool.suit.total_kept()}"</dd>
+      <dd class="target">"target {game.job.targets.stitches}"</dd>
+    </div>
     <div class.late={@seconds_left <= 30}>
       <dt>
         if @seconds_left <= 30 { "Sunset in" } else { "Time" }
       </dt>
       <dd class="time">
         {clock_text(if @seconds_left <= 30 { @seconds_left } else { game.pasture.seconds() })}
+      </dd>
+      // The countdown takes the time's place, so the time moves down beside its target.
+      <dd class="target">
+        if @seconds_left <= 30 { "{clock_text(game.pasture.seconds())} of " } else { "target " }
+        {clock_text(game.job.targets.seconds)}
       </dd>
     </div>
   </dl>

@@ -13,12 +13,24 @@ fn open_on_phone(across: Int, down: Int) -> BrowserTab {
 }
 
 test "the field and every button fit a screen of any shape while he works" {
-  (across, down) = each((390, 700), (844, 390), (768, 1024), (920, 700), (1366, 640))
+  set_time_limit(120s)
+  (across, down) = each(
+    (390, 700),
+    (360, 560),
+    (320, 568),
+    (844, 390),
+    (667, 320),
+    (568, 320),
+    (768, 1024),
+    (920, 700),
+    (1366, 640),
+    (1280, 610),
+  )
   tab = open_on_phone(across, down)
   expect not tab.overflows_horizontally(css("html"))
   expect not tab.overflows_horizontally(css(".week"))
   tab.tap("Start work")
-  for box in tab.bounding_boxes(css("#field, .buttons button, .advice")) {
+  for box in tab.bounding_boxes(css("html, #field, .panel, .panel button, .advice")) {
     expect box.x >= 0.0 and box.x + box.width <= F64(across)
     expect box.y >= 0.0 and box.y + box.height <= F64(down)
   }

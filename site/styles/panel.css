@@ -17,12 +17,20 @@
 
 .tallies > div { display: block }
 
+.panel .tallies dt { font-size: 0.66rem; letter-spacing: 0.04em }
+
 .tallies dd {
   margin: 0;
-  font: 700 2.1rem / 1.1 var(--font-heading);
+  font: 700 1.6rem / 1.1 var(--font-heading);
+  white-space: nowrap;
 }
 
-.tallies small { font-size: 1rem }
+.tallies dd.target {
+  color: var(--faded);
+  font: 0.7rem / 1.1 var(--font-sans);
+}
+
+.tallies small { font-size: 0.85rem }
 
 .tallies .late { color: var(--berry) }
 
@@ -141,6 +149,7 @@
   flex: auto;
   justify-content: start;
   gap: 0.3rem;
+  min-height: clamp(2rem, 5dvh, 2.75rem);
   padding-inline: 0.4rem;
   font-size: 0.8rem;
 }

@@ -39,9 +39,13 @@
 
   .panel { gap: 0.35rem; padding: 0.6rem; outline: none }
 
-  .tallies dd { font-size: 1.4rem }
+  .tallies > div { display: grid; grid-template-columns: auto auto; align-items: baseline; gap: 0 0.2rem }
 
-  .tallies dt { font-size: 0.62rem }
+  .tallies dd { font-size: 1.2rem }
+
+  .panel .tallies dt { grid-column: 1 / -1; font-size: 0.62rem; line-height: 1.1 }
+
+  .tallies dd.target, .tallies small { font-size: 0.62rem }
 
   .gauges { grid-template-columns: 1fr 1fr; gap: 2px; margin-inline: -0.25rem; font-size: 0.65rem }
 
@@ -49,12 +53,15 @@
 
   .gauge { height: 12px }
 
-  .ledger b, .ledger i { font-size: 1rem }
+  .ledger { margin: 0; font-size: 0.58rem }
+
+  .ledger b, .ledger i { display: inline; font-size: 0.7rem }
 
   .buttons { display: grid; grid-template-columns: repeat(3, 1fr); gap: 0.25rem }
 
   .buttons button {
     justify-content: center;
+    min-height: 2.6rem;
     padding: 0;
     font-size: 0.75rem;
     line-height: 1.05;
@@ -78,7 +85,7 @@
 
   .week button { flex: 1; padding-inline: 0 }
 
-  .stage { width: min(100%, (100dvh - 15.4rem) / 1.6); margin: auto }
+  .stage { width: min(100%, (100dvh - 15.6rem) / 1.6); margin: auto }
 
   .canvases { aspect-ratio: 600 / 960 }
 
@@ -88,13 +95,11 @@
 
   .sampler .portrait { width: min(100%, 29dvh); margin: auto }
 
-  .panel { display: grid; grid-template-columns: 2fr 3fr; gap: 0.3rem 1rem; order: 1 }
+  .panel { gap: 0.25rem; order: 1 }
 
-  .ledger { grid-area: 1 / 2; align-self: end }
-
-  .gauges, .buttons { grid-column: 1 / -1 }
+  .ledger { justify-content: center; gap: 0.4rem; font-size: 0.68rem; line-height: 1.2 }
 
   .buttons { grid-template-columns: repeat(6, 1fr) }
 
-  .advice { min-height: 2.3em }
+  .advice { min-height: 2.3em; font-size: min(0.9rem, 3.7vw) }
 }
