@@ -2,6 +2,7 @@
 import test_tabs { BrowserTab, TestColor, css, open_tab, wait }
 import ./rules/geometry { Vec, vec }
 import ./rules/pasture { Pasture }
+import ./rules/suit { Side }
 import ./rules/week { Day }
 import ./rules/wolf { Steering }
 
@@ -91,6 +92,13 @@ pub fn Twins.trot(edit self, arrow: Arrow, frames: Int) {
 pub fn Twins.stand(edit self, frames: Int) {
   wait(200ms * frames)
   for _ in 0..frames * 12 { @pasture.tick(Steering {}) }
+}
+
+pub fn Twins.darn(edit self, side: Side) {
+  @tab.press("{Int(side) + 1}")
+  @tab.press("e")
+  @pasture.choose(side)
+  @pasture.toggle_darning()
 }
 
 pub fn Twins.color_at(self, place: Vec) -> TestColor { color_of(@tab, ".action", place.x, place.y) }

@@ -36,13 +36,14 @@ fn paint_once(canvas: HTMLCanvasElement) {
 fn keep_painted(canvas: HTMLCanvasElement) {
   brush = brush_for(canvas) else return
   loop {
-    painted_ticks = game.pasture.ticks
+    // Darning can be turned on while the clock is still waiting.
+    painted = (game.pasture.ticks, game.pasture.is_darning())
     paint_action(brush, game.pasture, @lens.turn())
     if controls.destination is some(place) {
       paint_destination(brush, place, game.pasture.wolf.pose.place)
     }
 
-    await until game.pasture.ticks != painted_ticks
+    await until (game.pasture.ticks, game.pasture.is_darning()) != painted
   }
 }
 

@@ -39,7 +39,7 @@
   gap: 0.1rem;
   margin: 0 -0.35rem;
   padding: 0;
-  font-size: 0.85rem;
+  font-size: 0.8rem;
   list-style: none;
 }
 
@@ -167,3 +167,5 @@
   background: var(--navy);
   color: var(--cream);
 }
+
+.buttons [aria-pressed="true"] kbd { color: inherit }

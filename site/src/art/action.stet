@@ -8,10 +8,11 @@ import ../rules/pasture { Pasture, daylight_ticks, ticks_to_shut_gate }
 import ../rules/pen { Pen, gate_width }
 import ../rules/sight { Mood, Pose, sight_range }
 import ../rules/suit { Side, Suit }
-import ../rules/wool { Stitch, Wool }
+import ../rules/wool { Stitch, Wool, darning_reach }
 import ./animals { paint_sheep, paint_wolf, wool_shade }
 import ./brush {
-  Brush, berry, cream, curve, dot, ink, line, outline, placed, running_stitch, shadow, shape,
+  Brush, berry, cream, curve, darning_blue, dot, ink, line, outline, placed, running_stitch, shadow,
+  shape,
 }
 
 // The field may be turned on the screen, and `turn` says how far.
@@ -22,6 +23,7 @@ pub fn paint_action(brush: Brush, pasture: Pasture, turn: F64) {
     paint_quarter(brush, pasture.wolf.pose, pasture.wool.suit, side)
   }
 
+  if pasture.is_darning() { paint_reach(brush, pasture.wolf.pose.place) }
   paint_yarn(brush, pasture.wool, pasture.wolf.pose.place)
   paint_gate(brush, pasture.field.pen, F64(pasture.ticks_all_in) / F64(ticks_to_shut_gate))
   for sheep in pasture.flock { paint_sheep(brush, sheep, seconds) }
@@ -89,10 +91,17 @@ fn paint_teeth(brush: Brush) {
   brush.fill()
 }
 
+fn paint_reach(brush: Brush, wolf_place: Vec) {
+  brush.begin_path()
+  brush.arc(wolf_place.x, wolf_place.y, darning_reach, 0, tau)
+  outline(brush, darning_blue, 3.6)
+  running_stitch(brush, cream, 1.4)
+}
+
 fn paint_yarn(brush: Brush, wool: Wool, wolf_place: Vec) {
   brush.begin_path()
-  for i, stitch in wool.ground {
-    if not stitch.is_snapped() { trace_kink(brush, stitch, i) }
+  for stitch in wool.ground {
+    if not stitch.is_snapped() { trace_kink(brush, stitch) }
   }
 
   if wool.thread is some(thread) {
@@ -102,28 +111,30 @@ fn paint_yarn(brush: Brush, wool: Wool, wolf_place: Vec) {
 
   outline(brush, "rgb(40 44 24 / 0.5)", 5.6)
   outline(brush, cream, 3.2)
-  for i, stitch in wool.ground {
-    if stitch.wear > 0.0 { paint_wear(brush, stitch, i) }
+  for stitch in wool.ground {
+    if stitch.wear > 0.0 { paint_wear(brush, stitch) }
   }
 }
 
 // Yarn that has been knitted keeps its kinks.
-fn trace_kink(brush: Brush, stitch: Stitch, number: Int) {
-  sideways = (stitch.to - stitch.from).perpendicular() * if number % 2 == 0 { 0.5 } else { -0.5 }
+fn trace_kink(brush: Brush, stitch: Stitch) {
+  sideways = (stitch.to - stitch.from).perpendicular()
+    * if stitch.number % 2 == 0 { 0.5 } else { -0.5 }
   bend = stitch.from.mix(stitch.to, 0.5) + sideways
   brush.move_to(stitch.from.x, stitch.from.y)
   brush.quadratic_curve_to(bend.x, bend.y, stitch.to.x, stitch.to.y)
 }
 
 // Yarn reddens as it's strained, and lies in little curls once it has snapped.
-fn paint_wear(brush: Brush, stitch: Stitch, number: Int) {
+fn paint_wear(brush: Brush, stitch: Stitch) {
   brush.begin_path()
   if stitch.is_snapped() {
-    curl = stitch.to + from_angle(F64(number) * 2.4) * 7.0
-    brush.arc(curl.x, curl.y, 2.8, F64(number), F64(number) + 4.2)
+    twist = F64(stitch.number)
+    curl = stitch.to + from_angle(twist * 2.4) * 7.0
+    brush.arc(curl.x, curl.y, 2.8, twist, twist + 4.2)
     outline(brush, wool_shade, 1.6)
   } else {
-    trace_kink(brush, stitch, number)
+    trace_kink(brush, stitch)
     outline(brush, "rgb(226 74 58 / {stitch.wear})", 3.2)
   }
 }

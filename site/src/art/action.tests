@@ -99,3 +99,36 @@ test "the gate stands open until the whole flock is in, and is shut at the head 
   win_monday(tab)
   expect is_solid_at(tab, 700.0, 285.0) and is_solid_at(tab, 700.0, 315.0)
 }
+
+test "his reach is ringed just while he darns, even before the clock has started" {
+  var twins = Twins(:thursday)
+  edge = twins.pasture.wolf.pose.place + vec(0.0, 40.0)
+  for is_darning in [true, false] {
+    twins.darn(:rump)
+    expect (twins.color_at(edge).a == 255) == is_darning
+  }
+}
+
+// He breaks Wednesday's southern fence, and then darns with the northern, which was laid first.
+test "snapped yarn is drawn just where it was, however much other yarn he has picked up" {
+  set_time_limit(120s)
+  var twins = Twins(:wednesday)
+  twins.trot(:right, 14)
+  twins.trot(:down, 3)
+  twins.stand(14)
+  before = copy twins.pasture.wool.ground
+  twins.trot(:up, 10)
+  twins.darn(:face)
+  twins.stand(3)
+  expect twins.pasture.wool.suit.darned(:face) == 6
+
+  var curls = 0
+  for i, stitch in before {
+    if not stitch.is_snapped() or not is_in_view(twins.pasture, stitch.to) { continue }
+    curl = stitch.to + from_angle(F64(i) * 2.4) * 7.0 + from_angle(F64(i) + 2.1) * 2.8
+    expect i >= 50 and shows_near(twins, curl, color => is_like(color, 205, 185, 143))
+    curls += 1
+  }
+
+  expect curls >= 3
+}

@@ -5,7 +5,9 @@ import ../rules/geometry { Vec, angle_of, from_angle, vec }
 import ../rules/sheep { Sheep }
 import ../rules/suit { Side, Suit, stitches_per_side }
 import ../rules/wolf { Wolf }
-import ./brush { Brush, berry, cream, curve, dot, dots, ink, oval, placed, shadow, shape }
+import ./brush {
+  Brush, berry, cream, curve, darn_stitch, dot, dots, ink, oval, placed, shadow, shape,
+}
 
 pub const fur = "#666b7e"
 pub const dark_fur = "#454859"
@@ -95,6 +97,9 @@ fn paint_panel(brush: Brush, suit: Suit, side: Side) {
   places = suit_pattern[Int(side)][..suit.stitches(side)]
   dots(brush, wool_shade, places, 2.9)
   dots(brush, cream, places, 1.9)
+
+  // From this far up, one lump covers about three stitches.
+  for i in suit.kept(side)..places.size by 3 { darn_stitch(brush, places[i], 7.0, i) }
 }
 
 fn paint_tail(brush: Brush, suit: Suit) {

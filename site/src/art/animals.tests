@@ -21,3 +21,16 @@ test "a side that's half undone is drawn with only the stitches that it has left
     expect color.a == 255 and (color.r > 195) == is_worn
   }
 }
+
+test "a darn shows on him in blue, on its own side alone" {
+  var twins = Twins(:thursday)
+  twins.darn(:rump)
+  twins.trot(:left, 9)
+  twins.stand(10)
+  wolf = twins.pasture.wolf.pose
+  expect twins.pasture.wool.suit.darned(:rump) > 25
+  for (side, number) in [(Side.rump, 24), (Side.left, 2), (Side.right, 2)] {
+    color = twins.color_at(wolf.place + stitch_places(side)[number].rotate(wolf.facing) * 1.12)
+    expect color.a == 255 and (color.b > 160 and color.b > color.r + 15) == (side == :rump)
+  }
+}

@@ -1,7 +1,7 @@
 // Short ways to put common shapes on a canvas.
 import browser
 import math { tau }
-import ../rules/geometry { Capsule, Vec }
+import ../rules/geometry { Capsule, Vec, from_angle }
 
 pub type Brush = CanvasRenderingContext2D
 
@@ -9,6 +9,7 @@ pub const cream = "#fff6e0"
 pub const ink = "#2e2733"
 pub const shadow = "rgb(24 40 22 / 0.26)"
 pub const berry = "#c8402f"
+pub const darning_blue = "#2f6fb3"
 
 pub fn oval(brush: Brush, color: Str, x: F64, y: F64, across: F64, down: F64, tilt: F64 = 0.0) {
   brush.fill_style = color
@@ -88,6 +89,21 @@ pub fn patch(brush: Brush, color: Str, capsule: Capsule, margin: F64) {
 pub fn knit_stitch(brush: Brush, color: Str, place: Vec, size: F64) {
   oval(brush, color, place.x - size * 0.24, place.y, size * 0.23, size * 0.52, tilt: -0.42)
   oval(brush, color, place.x + size * 0.24, place.y, size * 0.23, size * 0.52, tilt: 0.42)
+}
+
+// A lump of reused yarn, tacked on with a cross of blue thread. No two numbers come out alike.
+pub fn darn_stitch(brush: Brush, place: Vec, size: F64, number: Int) {
+  wobble = (F64(number) * 2.4).sin()
+  placed(
+    brush,
+    place + from_angle(F64(number) * 1.9) * size * 0.08,
+    wobble * 0.55,
+    size / 13.0,
+    () => {
+      oval(brush, "#dbe8f3", 0.0, 0.0, 7.6 + wobble, 6.2)
+      curve(brush, darning_blue, 2.0, "M-4.5 -3.5L5 4M3.5 -4.5L-4 4.5")
+    },
+  )
 }
 
 // Runs `paint` with the origin at `place`, and the x axis turned by `angle`.

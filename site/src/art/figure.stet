@@ -5,7 +5,10 @@ import math { pi, tau }
 import ../rules/geometry { Vec, from_angle, vec }
 import ../rules/suit { Side, Suit }
 import ./animals { dark_fur, fur, pale_fur, wool_shade }
-import ./brush { Brush, berry, cream, curve, dot, dots, ink, knit_stitch, oval, placed, shape }
+import ./brush {
+  Brush, berry, cream, curve, darn_stitch, darning_blue, dot, dots, ink, knit_stitch, oval, placed,
+  shape,
+}
 
 const stitch_size = 13.0
 
@@ -55,11 +58,22 @@ pub fn paint_figure(brush: Brush, suit: Suit, is_pleased: Bool) {
 fn paint_panel(brush: Brush, suit: Suit, side: Side) {
   places = stitch_places(side)[..suit.stitches(side)].list()
   dots(brush, wool_shade, places, stitch_size * 0.66)
-  for i, place in places {
+  for i, place in places[..suit.kept(side)] {
     // The cardigan has a row of red across its chest.
     is_stripe = side is :left | :right and i / 4 == 3
     knit_stitch(brush, if is_stripe { berry } else { cream }, place, stitch_size)
   }
+
+  for i in suit.kept(side)..places.size { darn_stitch(brush, places[i], stitch_size, i) }
+  if suit.darned(side) > 0 { paint_thread_end(brush, places[places.size - 1]) }
+}
+
+// He never trims the end of his thread, which dangles away from his middle.
+fn paint_thread_end(brush: Brush, place: Vec) {
+  placed(brush, place, 0.0, 1.0, () => {
+    brush.scale(place.x.sign(), 1)
+    curve(brush, darning_blue, 1.6, "M4 4q10 2 8 10t-6 2t9 8")
+  })
 }
 
 fn paint_body(brush: Brush, suit: Suit) {

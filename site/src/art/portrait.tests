@@ -1,5 +1,6 @@
 import json
 import test_tabs { BrowserTab, TestColor, css, open_blank_tab }
+import ../rules/suit { Darns }
 
 with test_tabs
 
@@ -50,4 +51,20 @@ test "the portrait seats as many sheep as were penned, and its caption says so" 
   }
 
   expect tab.texts(css("figcaption"))[6] == "Sunday {penned} of 16 sheep, 200 stitches"
+}
+
+// A darn is blue with a blue cross, and either may be under the point.
+fn shows_darn(tab: BrowserTab, place: Vec) -> Bool {
+  color = sample(tab, throat + place)
+  color.b > 160 and color.b > color.r + 15
+}
+
+test "the portrait shows each side's last stitches as darns, and the rest as knitting" {
+  suit = Suit { darns: Darns { face: 12, left: 30, right: 1, rump: 31 } }
+  tab = sit_for(Outcome { penned: 0, flock_size: 16, suit, seconds: 60 })
+  for side in Side.all {
+    (places, kept) = (stitch_places(side), suit.kept(side))
+    expect shows_darn(tab, places[kept]) and shows_darn(tab, places[49])
+    expect not shows_darn(tab, places[kept - 1]) and not shows_darn(tab, places[5])
+  }
 }

@@ -12,7 +12,8 @@ const strain_reach = 26.0
 pub const darning_reach = 40.0
 
 // One stitch's worth of yarn on the ground. It's a fence until its wear reaches 1, and it snaps.
-pub data Stitch { from: Vec, to: Vec, wear: F64 = 0.0 }
+// Its number is one more than the stitch's before it, and stays the same when others are picked up.
+pub data Stitch { from: Vec, to: Vec, number: Int, wear: F64 = 0.0 }
 
 pub fn Stitch.is_snapped(self) -> Bool { @wear >= 1.0 }
 
@@ -116,7 +117,7 @@ fn Wool.lay_stitch_toward(edit self, place: Vec) {
   side = @suit.side_to_unravel(thread.side) else return @bite_thread()
   to = thread.end + direction(thread.end, place) * stitch_length
   @suit.drop_stitch(side)
-  @ground.push(Stitch { from: thread.end, to })
+  @ground.push(Stitch { from: thread.end, to, number: (@ground.last()?.number else -1) + 1 })
   @thread = @suit.side_to_unravel(side).map(next => Thread { side: next, end: to })
 }
 

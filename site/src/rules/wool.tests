@@ -18,7 +18,7 @@ test "the side that's caught gives one stitch for each length of yarn" {
   wool.pull_to(vec(83.0, 0.0))
   expect wool.suit == Suit { left: 40 }
   expect wool.ground.size == 10
-  expect wool.ground[9] == Stitch { from: vec(72.0, 0.0), to: vec(80.0, 0.0) }
+  expect wool.ground[9] == Stitch { from: vec(72.0, 0.0), to: vec(80.0, 0.0), number: 9 }
 }
 
 test "a side looks woolly with 26 of its 50 stitches, and shows wolf with 25" {
