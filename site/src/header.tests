@@ -122,7 +122,15 @@ test "Sunday's portrait can be saved, and leads to the album" {
 test "the help lists the keys, and they do nothing while it's open" {
   tab = start_monday()
   tab.click("How to play")
-  expect tab.has_text(role(:dialog), "Start the field over")
+  for words in [
+    "Start the field over",
+    "Unpick starts a fence",
+    "Darn sews loose yarn",
+    "Choose the hood",
+  ] {
+    expect tab.has_text(role(:dialog), words)
+  }
+
   tab.press("p")
   tab.click("Close")
   expect tab.is_visible("Tea break")

@@ -22,6 +22,14 @@ pub view Help() {
         "It holds a grazing sheep for good, a hurrying one for a moment, and a ram hardly at all."
       </li>
       <li>
+        <b>"Unpick starts a fence wherever you stand. "</b>
+        "Choose a side by its gauge, unpick it and trot off. The thread runs until you bite it."
+      </li>
+      <li>
+        <b>"Darn sews loose yarn onto the chosen side. "</b>
+        "Turn it on and walk over yarn that hasn't snapped, at half pace. A darn fools the sheep, but the farmer counts only the stitches that you kept on all day."
+      </li>
+      <li>
         <b>"Only sheep inside the gate count. "</b>
         "The day ends when they're all in, when you count heads, or at sunset, after three minutes."
       </li>
