@@ -39,8 +39,6 @@
 
   .panel { gap: 0.35rem; padding: 0.6rem; outline: none }
 
-  .tallies > div { display: grid; grid-template-columns: auto auto; align-items: baseline; gap: 0 0.2rem }
-
   .tallies dd { font-size: 1.2rem }
 
   .panel .tallies dt { grid-column: 1 / -1; font-size: 0.62rem; line-height: 1.1 }
@@ -73,8 +71,8 @@
   .sampler:not(.brief) { grid-template-columns: 1fr 1.7fr }
 }
 
-/* Beside the field, a gauge has room to show its darns, but only a screen reader gets their number. */
-@media (max-width: 66rem) and (orientation: landscape), (max-height: 38rem) and (orientation: landscape) {
+/* A narrow gauge still shows its darns, but only a screen reader gets their number. */
+@media (max-width: 22rem), (orientation: landscape) and ((max-width: 66rem) or (max-height: 38rem)) {
   .gauges small { position: absolute; clip-path: inset(50%); width: 1px; overflow: hidden }
 }
 
@@ -96,6 +94,8 @@
   .sampler .portrait { width: min(100%, 29dvh); margin: auto }
 
   .panel { gap: 0.25rem; order: 1 }
+
+  .tallies > div { display: grid; grid-template-columns: auto 1fr; align-items: baseline; gap: 0 0.2rem }
 
   .ledger { justify-content: center; gap: 0.4rem; font-size: 0.68rem; line-height: 1.2 }
 
