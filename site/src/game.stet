@@ -80,7 +80,10 @@ pub fn count_heads() {
 // time, so that starts it too.
 fn tick() {
   steering = controls.steering(@pasture.wolf.pose.place)
-  if @pasture.ticks == 0 and steering.heading.length() == 0.0 and not @pasture.is_biting() { return }
+  if @pasture.ticks == 0 and steering.heading.length() == 0.0 and not @pasture.is_biting() {
+    return
+  }
+
   change_aloud(it => it.tick(steering))
 }
 

@@ -1,8 +1,10 @@
 // The words that go with the end of a day.
 import ./outcome { Outcome }
-import ./suit { Suit, original_stitches, stitches_per_side }
+import ./suit { Darns, Suit, original_stitches, stitches_per_side }
 
 pub fn portrait_title(suit: Suit) -> Str {
+  claim (result == "Every Inch a Sheep") == (suit.total() == 200 and suit.darns == Darns {})
+
   if suit.total_kept() == original_stitches { return "Every Inch a Sheep" }
   if suit.total() == original_stitches { return "Make Do and Mend" }
   if suit.total() == 0 { return "Nude with Crook" }

@@ -25,6 +25,10 @@ pub fn Outcome.earns(self, award: Award, targets: Targets) -> Bool {
   claim if @penned < @flock_size { not result }
   claim if @penned == @flock_size and award == :full_flock { result }
 
+  // No amount of darning wins the button for keeping stitches.
+  spec kept = @suit.kept(:face) + @suit.kept(:left) + @suit.kept(:right) + @suit.kept(:rump)
+  claim if @penned == @flock_size and award == :tidy_suit { result == (kept >= targets.stitches) }
+
   @is_full_flock() and match award {
     :full_flock => true
     :tidy_suit => @suit.total_kept() >= targets.stitches

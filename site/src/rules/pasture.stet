@@ -10,7 +10,7 @@ import ./sheep { Sheep, amble, answers_the_seen_side }
 import ./sight { Mood, Pose, mood_at }
 import ./suit { Side, Suit }
 import ./wolf { Steering, Wolf, wolf_radius }
-import ./wool { Wool }
+import ./wool { Thread, Wool }
 
 // He has to stand still for this long to chew through a thread.
 pub const ticks_to_bite = ticks_per_second * 2 / 3
@@ -115,6 +115,9 @@ pub fn Pasture.start_biting(edit self) {
 }
 
 pub fn Pasture.choose(edit self, side: Side) {
+  claim identical(self, Pasture { ..old self, chosen: side, ticks_darning: @ticks_darning })
+  claim @ticks_darning == if @wool.suit.stitches(side) < 50 { old @ticks_darning } else { none }
+
   @chosen = side
   if @wool.suit.is_full(side) { @ticks_darning = none }
 }
@@ -124,6 +127,17 @@ fn Pasture.has_paws_free(self) -> Bool { @wool.thread is none and not @is_biting
 pub fn Pasture.can_unpick(self) -> Bool { @has_paws_free() and @wool.suit.stitches(@chosen) > 0 }
 
 pub fn Pasture.unpick(edit self) {
+  claim if old @wool.thread is none
+      and old @biting_ticks_left <= 0
+      and old @wool.suit.stitches(@chosen) > 0 {
+    identical(@wool.thread, some(Thread { side: @chosen, end: @wolf.pose.place }))
+  } else {
+    identical(self, old self)
+  }
+
+  claim @wool.suit == old @wool.suit and identical(@wool.ground, old @wool.ground)
+  claim identical(self, Pasture { ..old self, wool: @wool, ticks_darning: @ticks_darning })
+
   if @can_unpick() { @snag(@chosen, @wolf.pose.place) }
 }
 
@@ -138,6 +152,16 @@ pub fn Pasture.is_darning(self) -> Bool { @ticks_darning is not none }
 pub fn Pasture.can_darn(self) -> Bool { @has_paws_free() and not @wool.suit.is_full(@chosen) }
 
 pub fn Pasture.toggle_darning(edit self) {
+  claim identical(self, Pasture { ..old self, ticks_darning: @ticks_darning })
+  claim if old @ticks_darning is none
+      and @wool.thread is none
+      and @biting_ticks_left <= 0
+      and @wool.suit.stitches(@chosen) < 50 {
+    @ticks_darning == 0
+  } else {
+    @ticks_darning is none
+  }
+
   @ticks_darning = if @can_darn() and not @is_darning() { 0 } else { none }
 }
 
@@ -168,6 +192,15 @@ spec fn Scene.has_steered(self, before: Sheep, after: Sheep, crowd: [Sheep]) -> 
     or identical(after.velocity, before.eased_toward(@wish_in_sight(before, crowd)))
 }
 
+// The stitch that the next tick picks up, which is on every sixth since darning was turned on.
+spec fn Pasture.stitch_due(self) -> Int? {
+  if not @is_over() and @ticks_darning is some(ticks) and (ticks + 1) % 6 == 0 {
+    @wool.stitch_to_darn(@wolf.pose.place)
+  } else {
+    none
+  }
+}
+
 pub fn Pasture.tick(edit self, steering: Steering) {
   // Whatever else he is, he's an honest shepherd, and no sheep goes missing.
   claim @flock.size == old @flock.size
@@ -178,12 +211,31 @@ pub fn Pasture.tick(edit self, steering: Steering) {
     @scene().has_steered(sheep, @flock[i], @flock[..i] + (old @flock)[i..])
   }
 
-  // The suit isn't knitted up again during a day, and it only comes apart by a thorn or a thread.
-  claim @wool.has_only_unraveled_since(old @wool)
-  claim if old @wool.thread is none
-      and @field.thorn_touching(old @wolf.pose.place, wolf_radius) is none {
-    @wool.suit == old @wool.suit and @wool.thread is none
+  // The suit only comes apart by a thorn or a thread, and only a darn puts a stitch back on it.
+  spec is_clear = old @wool.thread is none
+    and (old @field).thorn_touching(old @wolf.pose.place, wolf_radius) is none
+  spec picked_up = old @stitch_due()
+  claim if picked_up is some(taken) {
+    any mended: Wool {
+      mended.is_darned_from(old @wool, taken, @chosen)
+        and @wool.has_only_unraveled_since(mended)
+        and (not is_clear or @wool.suit == mended.suit)
+    }
+  } else {
+    @wool.has_only_unraveled_since(old @wool) and (not is_clear or @wool.suit == old @wool.suit)
   }
+
+  claim if is_clear { @wool.thread is none }
+
+  // However he darns, the farmer is never shown a stitch as kept that has been off the suit.
+  claim every side: Side { @wool.suit.kept(side) <= (old @wool.suit).kept(side) }
+
+  // Darning never turns itself on, and clear of thorns it counts its ticks until the side is full.
+  claim @chosen == old @chosen
+  claim @ticks_darning is none
+    or old @is_over()
+    or (old @ticks_darning is some(ticks) and @ticks_darning == ticks + 1)
+  claim if old @is_darning() and is_clear { @is_darning() == (@wool.suit.stitches(@chosen) < 50) }
 
   // A bite counts down, and its last tick leaves no thread running.
   claim if not old @is_over() and old @is_biting() {
@@ -214,6 +266,7 @@ pub fn Pasture.tick(edit self, steering: Steering) {
   ticks_all_in = replace(edit @ticks_all_in, 0)
   @ticks += 1
   @darn()
+  spec darned = @wool
   @move_wolf(if @is_biting() { Steering {} } else { steering })
   if @is_biting() {
     @biting_ticks_left -= 1
@@ -222,7 +275,7 @@ pub fn Pasture.tick(edit self, steering: Steering) {
 
   spec scene = @scene()
   for number in 0..@flock.size {
-    invariant @wool.has_only_unraveled_since(old @wool)
+    invariant @wool.has_only_unraveled_since(darned)
     invariant every i in number..@flock.size { identical(@flock[i], (old @flock)[i]) }
 
     // Each sheep that has had its turn steered by the flock as it stood just then.

@@ -64,8 +64,8 @@ pub fn mood_at(place: Vec, wolf: Pose, suit: Suit) -> Mood {
   claim if result == :following { suit.is_woolly(wolf.side_toward(place)) }
   claim if result == :fleeing { not suit.is_woolly(wolf.side_toward(place)) }
 
-  // A whole suit frightens nobody, and nobody follows a naked wolf.
-  claim if suit == Suit {} { result != :fleeing }
+  // A whole suit frightens nobody, darned or not, and nobody follows a naked wolf.
+  claim if suit.total() == 200 { result != :fleeing }
   claim if suit.total() == 0 { result != :following }
 
   if not wolf.is_seen_from(place) { return :grazing }

@@ -1,5 +1,5 @@
 // All of the wolf's wool: what he still wears, and what has been pulled out onto the ground.
-import ./geometry { Capsule, Vec, direction, distance }
+import ./geometry { Capsule, Vec, direction, distance, is_on_map, squared_gap, vec }
 import ./suit { Side, Suit, original_stitches }
 
 // How much yarn one stitch makes when it's pulled straight.
@@ -17,7 +17,19 @@ pub data Stitch { from: Vec, to: Vec, number: Int, wear: F64 = 0.0 }
 
 pub fn Stitch.is_snapped(self) -> Bool { @wear >= 1.0 }
 
-fn Stitch.middle(self) -> Vec { @from.mix(@to, 0.5) }
+// How far its middle is from `place`.
+fn Stitch.gap_to(self, place: Vec) -> F64 {
+  claim if is_on_map(@from) and is_on_map(@to) and is_on_map(place) {
+    middle = vec((@from.x + @to.x) / 2.0, (@from.y + @to.y) / 2.0)
+    (result - squared_gap(middle, place).sqrt()).abs() <= 0.001
+  }
+
+  distance(@from.mix(@to, 0.5), place)
+}
+
+spec fn Stitch.is_usable_from(self, place: Vec) -> Bool {
+  not (@wear >= 1.0) and @gap_to(place) <= 40.0
+}
 
 // Whether a step would go over this stitch or onto it. One that starts on its line is stepping off.
 fn Stitch.bars(self, from: Vec, to: Vec) -> Bool {
@@ -40,14 +52,28 @@ pub type Wool {
   claim @suit.total() + @ground.size == original_stitches
 
 // No stitch has gone back on the suit, and none on the ground has been moved, picked up or mended.
+// Each side has lost its darned stitches before any that it had kept.
 pub spec fn Wool.has_only_unraveled_since(self, before: Wool) -> Bool {
   (every side: Side { @suit.stitches(side) <= before.suit.stitches(side) })
+    and (every side: Side {
+      @suit.kept(side) == min(before.suit.kept(side), @suit.stitches(side))
+    })
     and @ground.size >= before.ground.size
     and every i, laid in before.ground {
       identical(@ground[i].from, laid.from)
         and identical(@ground[i].to, laid.to)
         and (not laid.is_snapped() or @ground[i].is_snapped())
     }
+}
+
+// Just the one stitch has left the ground, and it's now a darned stitch of `side`.
+pub spec fn Wool.is_darned_from(self, before: Wool, taken: Int, side: Side) -> Bool {
+  0 <= taken < before.ground.size
+    and identical(@ground[..], before.ground[..taken] + before.ground[taken + 1..])
+    and @suit.darned(side) == before.suit.darned(side) + 1
+    and @suit.kept(side) == before.suit.kept(side)
+    and @suit.is_the_same_apart_from(side, before.suit)
+    and identical(@thread, before.thread)
 }
 
 pub fn Wool.new() -> Wool {
@@ -124,9 +150,37 @@ fn Wool.lay_stitch_toward(edit self, place: Vec) {
 // Which stitch of the ground he'd pick up from `place`: the nearest in reach that hasn't snapped,
 // or the latest laid of those that tie.
 pub fn Wool.stitch_to_darn(self, place: Vec) -> Int? {
+  claim (result is none) == every stitch in @ground { not stitch.is_usable_from(place) }
+  claim if result is some(taken) {
+    0 <= taken < @ground.size and @ground[taken].is_usable_from(place)
+  }
+
+  claim if result is some(taken) {
+    every i, other in @ground {
+      (gap, other_gap) = (@ground[taken].gap_to(place), other.gap_to(place))
+      not other.is_usable_from(place) or gap < other_gap or (gap == other_gap and taken >= i)
+    }
+  }
+
   var nearest: Int? = none, least_gap = darning_reach
   for i, stitch in @ground {
-    gap = distance(stitch.middle(), place)
+    invariant if nearest is some(best) {
+      0 <= best < i
+        and @ground[best].is_usable_from(place)
+        and identical(least_gap, @ground[best].gap_to(place))
+    } else {
+      identical(least_gap, 40.0)
+    }
+
+    // Each usable stitch so far is further off than the best, or as near and laid no later.
+    invariant every j in 0..i {
+      other_gap = @ground[j].gap_to(place)
+      not @ground[j].is_usable_from(place)
+        or (nearest is some(best)
+          and (least_gap < other_gap or (least_gap == other_gap and best >= j)))
+    }
+
+    gap = stitch.gap_to(place)
     if gap <= least_gap and not stitch.is_snapped() {
       nearest = i
       least_gap = gap
@@ -139,6 +193,12 @@ pub fn Wool.stitch_to_darn(self, place: Vec) -> Int? {
 // Sews one stitch of the ground onto a side, if there's one that he can use from `place`.
 pub fn Wool.darn(edit self, side: Side, place: Vec) {
   proved require not @suit.is_full(side)
+
+  claim if (old self).stitch_to_darn(place) is some(taken) {
+    @is_darned_from(old self, taken, side)
+  } else {
+    identical(self, old self)
+  }
 
   taken = @stitch_to_darn(place) else return
   _ = @ground.remove(taken)
@@ -175,6 +235,6 @@ pub fn Wool.strain(edit self, place: Vec, wear: F64) {
   claim @suit == old @suit and @has_only_unraveled_since(old self)
 
   for edit stitch in @ground {
-    if distance(stitch.middle(), place) < strain_reach { stitch.wear += wear }
+    if stitch.gap_to(place) < strain_reach { stitch.wear += wear }
   }
 }
