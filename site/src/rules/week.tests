@@ -2,7 +2,7 @@ import ./field { boundary, clear_of, height, width }
 import ./geometry { distance, from_angle, vec }
 import ./pen { Pen, gate_width }
 import ./sheep { Breed }
-import ./suit { Suit }
+import ./suit { Side, Suit }
 import ./wolf { Steering, wolf_radius }
 import ./wool { Stitch }
 
@@ -251,5 +251,65 @@ test "whatever shape the yarn lies in, no sheep can be shoved over it until it s
     before = copy pasture
     pasture.tick(Steering { heading: way })
     expect_the_yarn_held(before, pasture)
+  }
+}
+
+// The player may unpick or darn a side, and then heads for some yarn or else lunges.
+type Stint { side: Side, needlework: Needlework, seeks: u8?, lunge: Lunge }
+type Needlework = nothing | unpick | darn
+
+fn Stint.steering(self, pasture: Pasture) -> Steering {
+  ground = pasture.wool.ground
+  if @seeks is some(number) and not ground.is_empty() {
+    return Steering { heading: ground[Int(number) % ground.size].to - pasture.wolf.pose.place }
+  }
+
+  @lunge.steering(pasture)
+}
+
+// The ground after one stitch has been darned, worked out slowly from the rule's own words.
+fn ground_after_darning(ground: [Stitch], place: Vec) -> List<Stitch> {
+  var usable = List<(F64, Int)>()
+  for i, stitch in ground {
+    gap = distance(stitch.from.mix(stitch.to, 0.5), place)
+    if gap <= 40.0 and stitch.wear < 1.0 { usable.push((gap, -i)) }
+  }
+
+  (_, latest) = usable.min() else return ground.list()
+  ground[..-latest].list() + ground[1 - latest..]
+}
+
+test "however he unpicks and darns, just the right stitch is picked up, and the rest hold" (
+  day: Day,
+  stints: [Stint; 10],
+) {
+  set_time_limit(120s)
+  var pasture = day.job().begin(), turned_on_at = 0
+  for stint in stints {
+    pasture.choose(stint.side)
+    if stint.needlework == :unpick { pasture.unpick() }
+    if stint.needlework == :darn {
+      pasture.start_biting()
+      for _ in 0..pasture.biting_ticks_left { pasture.tick(Steering {}) }
+      pasture.toggle_darning()
+      turned_on_at = pasture.ticks
+    }
+
+    for _ in 0..Int(stint.lunge.ticks) {
+      if pasture.is_over() { return }
+      before = copy pasture
+      pasture.tick(stint.steering(pasture))
+      is_due = before.is_darning() and (pasture.ticks - turned_on_at) % 6 == 0
+      left = if is_due {
+        ground_after_darning(before.wool.ground, before.wolf.pose.place)
+      } else {
+        before.wool.ground
+      }
+
+      expect pasture.wool.ground.size >= left.size
+      expect pasture.wool.ground[..left.size].map(it => it.to) == left.map(it => it.to)
+      expect pasture.wool.suit.total_kept() <= before.wool.suit.total_kept()
+      expect_the_yarn_held(before, pasture)
+    }
   }
 }
