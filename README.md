@@ -1,6 +1,6 @@
 # The Unraveling Sheep Suit
 
-A herding game on a 2D canvas. You're a wolf with a week's work as a shepherd, and a knitted sheep suit to do it in. Sheep follow whichever side of you still looks woolly, and flee whichever side shows wolf. Brambles pull the suit out behind you, and the loose yarn makes a flimsy fence. Each of the seven fields ends with a head count and a portrait of what remains, which goes in an album that the browser keeps.
+A herding game on a 2D canvas. You're a wolf with a week's work as a shepherd, and a knitted sheep suit to do it in. Sheep follow whichever side of you still looks woolly, and flee whichever side shows wolf. Brambles pull the suit out behind you, and the loose yarn makes a flimsy fence. You can unpick a fence on purpose, and darn loose yarn back on. Each of the seven fields ends with a head count and a portrait of what remains, which goes in an album that the browser keeps.
 
 It's written in Stet, whose pages are experimental. It has been tried only in Chromium.
 
@@ -46,25 +46,31 @@ A day ends when the whole flock has been in the pen for a second and a half, whe
 Distances are in the field's units, of which it's 960 by 600. The proofs about them allow a thousandth or so for rounding.
 
 **Each sheep reacts to the side of the wolf that it can see.**
-- Proved: a sheep sees him from within 190, and sees the side of him that's nearest to it. It follows if that side has 26 stitches or more, and otherwise flees, whatever the other three sides have. A whole suit frightens nobody, and nobody follows a naked wolf.
+- Proved: a sheep sees him from within 190, and sees the side of him that's nearest to it. It follows if that side has 26 stitches or more, kept and darned together, and otherwise flees, whatever the other three sides have. A whole suit frightens nobody, and nobody follows a naked wolf.
 - Proved: a fleeing sheep's urge is straight away from him, at 40 a second or more. A follower's is never away from him, and is straight toward him unless it's within 55. That leaves out a sheep within 1 of his middle, or within 0.01 of the edge of its sight.
 - Proved: on every tick, every sheep that can see him steers by that urge, in the pen or out of it. Only two things are added: the jostling of sheep that press on it, and, for one that's fleeing, a swerve toward the rest of the flock and, outside the pen, away from the last 80 before the field's edge. Both are nothing for a sheep that's 161 from any other and 80 from the edge. What a sheep that can't see him wants doesn't depend on where else he is or what he wears.
 - Only tested: that a swerve never turns a fleeing sheep round, so that it still sets off away from him at 20 a second or more. The same goes for how near a sheep has to be to jostle, which can outweigh the urge, and for how a sheep that can't see him steers. The proofs stop at a sheep's velocity, so its step is only tested too, along with how walls, yarn and the wolf's body stop it. They take it that everyone stays on the field and that he always faces some way, which is tested by generated play.
 
 **Stitches on the suit and stitches on the ground always add up to 200.**
 - Proved, of every value that the wool can take. Yarn that has snapped still lies on the ground and still counts. The stitches that a day's result gives as lost are the number on the ground.
-- Proved: during a day no stitch goes back on the suit, and none on the ground is moved, picked up or mended. A thread only starts when a thorn has been found touching him, and the suit loses nothing without one or the other. A bite takes 40 ticks, and leaves no thread running. However gently he's steered, a step with a thorn touching him leaves a thread running, unless he's biting or has no suit left. A thorn takes the side that's turned to it, and no other until that one is bare. Once all the yarn has snapped, it holds nobody back.
+- Proved: apart from darning, no stitch goes back on the suit during a day, and none on the ground is moved, picked up or mended. A thread only starts by Unpick, or when a thorn has been found touching him, and the suit loses nothing without a thread or a thorn. Unpick starts one from the chosen side at his middle just when it's available, and choosing a side leaves the wool as it is. A bite takes 40 ticks, and leaves no thread running. However gently he's steered, a step with a thorn touching him leaves a thread running, unless he's biting or has no suit left. A thorn takes the side that's turned to it, and no other until that one is bare. Once all the yarn has snapped, it holds nobody back.
 - Only tested: finding the thorn and passing on where it is, how many stitches a bramble or a running thread costs, where the yarn falls, and that it holds back a grazing, following or fleeing sheep, and for how long. No sheep's middle gets over yarn that hasn't snapped, even if he shoves it. That's checked on every step, and tested by generated play and on generated tangles.
+
+**Darning never makes wool, and the number of kept stitches never rises.**
+- Proved: a tick picks up a stitch just when it's a sixth since darning was turned on, and one that hasn't snapped has its middle within 40 of where he stands as the tick begins. It takes the nearest, or the latest laid of a tie. That one stitch leaves the ground, and the chosen side gains one darned stitch.
+- Proved: no tick or move of his raises any side's kept stitches, and a side loses its darned ones first. Darning is never on while a thread runs, while he bites or with the chosen side full, and can be turned on at any other time. Clear of thorns, a tick turns it off only by filling the side.
+- Proved: with a full pen, the button for stitches is won just when the kept ones reach the target. A portrait is "Every Inch a Sheep" just when the suit is whole and has no darns.
+- Only tested: his half pace, that worn yarn is new when it's laid again, that a thread which ends within its first tick still turns darning off, how each try begins, and that an older album opens undarned.
 
 **A sheep counts as penned only while it's inside the gate.**
 - Proved: the head count, during the day and at its end, is the number of sheep whose middles are within the pen's four sides at that moment. A tick never moves the pen or changes the flock's size. The gate shuts when the whole flock has been inside for 90 ticks running, which is a second and a half, and a day ends by itself just then or after three minutes.
 - Only tested: that the gate is the only way in or out. On all seven fields, sheep of each breed are driven and shoved at the rails from both sides, and there's generated play as well.
 
-It's also proved that no button is won with a sheep left out, that recording a day never takes away a button, and that it replaces the portrait unless the old one has more sheep. Comparing a day with its stitch and time targets is only tested.
+It's also proved that no button is won with a sheep left out, that recording a day never takes away a button, and that it replaces the portrait unless the old one has more sheep. Comparing a day with its time target is only tested.
 
-A few things are checked as it runs, and not proved, such as that a day's result has at most 20 sheep. A saved album that breaks that rule is set aside.
+A few things are checked as it runs, and not proved, such as that a day's result has at most 20 sheep, and that no side has more darns than stitches. A saved album that breaks either rule is set aside.
 
-Nothing that the page shows is proved. Page tests play it by keys, mouse and touch, and read back its figures and pixels of the field and the portrait. Some play the same day by the rules alone, and compare the picture with that: each sheep and the heart or alarm over it, each stitch of yarn that no animal hides, and the pale and dark ground. Those use chosen moments of a few days, so they don't cover every picture. A scripted shepherd wins all 21 buttons, so they can all be won. Nobody has listened to the sounds.
+Nothing that the page shows is proved. Page tests play it by keys, mouse and touch, and read back its figures and pixels of the field and the portrait. Some play the same day by the rules alone, and compare the picture with that: each sheep and the heart or alarm over it, each stitch of yarn that no animal hides, and the pale and dark ground. Those use chosen moments of a few days, so they don't cover every picture. A scripted shepherd wins all 21 buttons with no needlework, so they can all be won. Nobody has listened to the sounds.
 
 ## The code
 
@@ -72,4 +78,4 @@ Nothing that the page shows is proved. Page tests play it by keys, mouse and tou
 - site/src/art/ paints the field and the portrait.
 - site/src/ has the page: game.stet runs the day, controls.stet and commands.stet take the input, and app.stet puts the views together.
 
-The page uses Stet's look, icons, dialog, tooltips and shortcuts. It leaves out toasts, since the advice under the field has to stay for as long as it's true, and extra/data_table, since the album is a wall of pictures and there's no table. The cards over the field aren't dialogs, because those are modal, and the days above have to stay in reach. The days aren't tabs, because the arrow keys would then change the day and throw away the one that's being played.
+The page uses Stet's look, icons, dialog, tooltips and shortcuts. It leaves out toasts, since the advice under the field has to stay for as long as it's true, and extra/data_table, since the album is a wall of pictures and there's no table. The cards over the field aren't dialogs, because those are modal, and the days above have to stay in reach. The days aren't tabs, because the arrow keys would then change the day and throw away the one that's being played. For the same reason the gauges are buttons, and not tabs or radio buttons.
