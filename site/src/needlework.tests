@@ -145,6 +145,6 @@ test "he unpicks a flank, darns it back and fills the pen, and the album remembe
   expect tab.texts(css(".goals li.won")) == ["Pen the whole flock (won)"]
   tab.reload()
   tab.click("Album")
-  expect tab.texts(css("figcaption"))[0] == "Monday 6 of 6 sheep, 200 stitches, 30 darned"
+  expect tab.texts(css("figcaption"))[0] == "Monday 6 of 6 sheep, 200 stitches, 30 of them darned"
   expect tab.is_visible(role(:img, "Portrait: Make Do and Mend"))
 }
