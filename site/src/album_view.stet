@@ -17,7 +17,9 @@ pub view Gallery() {
           <figcaption>
             <b>"{day.label} "</b>
             "{outcome.penned} of {outcome.flock_size} sheep, {outcome.suit.total().with_noun("stitch", "stitches")}"
-            if outcome.suit.total_darned() > 0 { "," <span>" {outcome.suit.total_darned()} of them darned"</span> }
+            if outcome.suit.total_darned() > 0 {
+              "," <span>" {outcome.suit.total_darned()} of them darned"</span>
+            }
             <Badges won={game.album.awards(day)}/>
           </figcaption>
         } else {
