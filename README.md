@@ -1,6 +1,6 @@
 # The Unraveling Sheep Suit
 
-A herding game on a 2D canvas. You're a wolf with a week's work as a shepherd, and a knitted sheep suit to do it in. Sheep follow whichever side of you still looks woolly, and flee whichever side shows wolf. Brambles pull the suit out behind you, and the loose yarn makes a flimsy fence. You can unpick a fence on purpose, and darn loose yarn back on. Each of the seven fields ends with a head count and a portrait of what remains, which goes in an album that the browser keeps.
+A herding game on a 2D canvas. You're a wolf with a week's work as a shepherd, and a knitted sheep suit to do it in. Sheep follow whichever side of you still looks woolly, and flee whichever side shows wolf. Brambles pull the suit out behind you, and the loose yarn makes a flimsy fence. You can unpick a fence on purpose, darn loose yarn back on, and bleat to call the strays. Each of the seven fields ends with a head count and a portrait of what remains, which goes in an album that the browser keeps.
 
 It's written in Stet, whose pages are experimental. It has been tried only in Chromium.
 
@@ -11,9 +11,8 @@ It's written in Stet, whose pages are experimental. It has been tried only in Ch
 
 ## Questions for the owner
 
-The ticket for unpicking and darning leaves these open. Each says what the game does today.
-- **Should a bite start the clock?** He can now unpick a thread before his first step, and biting it takes time, so that starts the clock. Otherwise he'd stay in the middle of the bite until he was steered.
-- **Should a darned hood fool the farmer's remark?** It doesn't: he calls you a credit to your species only if the hood has 26 kept stitches. Otherwise just the button would go by kept ones.
+The ticket for bleating leaves this open. It says what the game does today.
+- **Should a call outweigh what a sheep can see?** The ticket sends every sheep that heard to the spot, but the spec says that each sheep reacts to the side of him that it can see, and the ticket doesn't lift that rule. So sight wins. While a called sheep can see him it follows or flees as ever, and wears yarn as it does so. Out of his sight it takes up what's left of the call, so one that's called toward a bare side dithers at the edge of its sight. Otherwise a naked wolf could call the flock to his feet.
 
 ## Playing
 
@@ -25,9 +24,10 @@ The ticket for unpicking and darning leaves these open. Each says what the game 
 | Choose a side | Click or tap its gauge, or press 1 to 4 for the hood, left flank, right flank or rump |
 | Start a fence where you stand | Unpick (Q) |
 | Sew loose yarn onto the chosen side | Turn on Darn (E) |
+| Call the strays | Bleat (B) |
 | Pause, start over or mute | P, R or M |
 
-WASD and 1 to 4 go by where those keys are on a QWERTY keyboard, and the rest go by their letters. Where a layout puts a letter on a key that steers, that key only steers, which leaves the button. Colemak does so with R, AZERTY with Q, and Dvorak with E. Every key works with Shift held. The clock waits for his first step, and choosing, Unpick and Darn don't start it.
+WASD and 1 to 4 go by where those keys are on a QWERTY keyboard, and the rest go by their letters. Where a layout puts a letter on a key that steers, that key only steers, which leaves the button. Colemak does so with R, AZERTY with Q, and Dvorak with E. Every key works with Shift held. The clock waits for his first step, bite or bleat, and choosing, Unpick and Darn don't start it.
 
 The suit has four sides of 50 stitches, and a side shows wolf once it's down to 25. The ground is pale where a sheep would see wool, and dark where it would see wolf. Sheep see him from anywhere in that circle, over walls and rails and past other sheep, and they walk through brambles unharmed. A frightened one heads away from him, but a wall can turn that into a slide along it, so a cornered sheep may slip past him and come a few units nearer. A thorn catches even a side that has no wool left, and then pulls out the rump, the flanks and last the hood.
 
@@ -37,7 +37,9 @@ The suit has four sides of 50 stitches, and a side shows wolf once it's down to 
 
 **Darn** halves his pace. On every sixth tick since it was turned on, he picks up the nearest stitch whose middle is within 40 of his own, or the latest laid if there's a tie, and it's at once part of the chosen side. Snapped yarn stays where it lies, and worn yarn is as good as new when it's laid again. Darning turns itself off when a thread starts or the chosen side is full, which includes choosing a full one. It can't be turned on then, or while he bites. A pause keeps it, and a new try begins with it off.
 
-**A darn fools the sheep, but not the farmer.** A stitch on the suit is *kept* if it has never left it in this try, even on the way to work, and otherwise it's *darned*. Sheep go by both together, and a thread pulls out a side's darned stitches first. The button for stitches counts only kept ones, and a darned suit is never "Every Inch a Sheep".
+**A darn fools the sheep, but not the farmer.** A stitch on the suit is *kept* if it has never left it in this try, even on the way to work, and otherwise it's *darned*. Sheep go by both together, and a thread pulls out a side's darned stitches first. The button for stitches counts only kept ones, and a darned suit is never "Every Inch a Sheep". The farmer calls you a credit to your species only if the hood has 26 kept stitches.
+
+**Bleat** calls each sheep whose middle is within 400 of his at that moment, unless it's then in the pen. For the next 180 ticks, which is three seconds, a called sheep that can't see him heads straight for the spot where he bleated. It goes at its breed's following pace, and stops short and is jostled as a follower is. Walls, rails, ponds and yarn stop it as they would a grazing one. He can bleat with any suit or none, and while he darns or a thread runs, but not while he bites or until 600 ticks after his last bleat. A pause holds both the call and the wait, and each try begins with him ready.
 
 A day ends when the whole flock has been in the pen for a second and a half, when you count heads, or after three minutes. A full pen wins a button, and there's one more for keeping enough stitches and one for being quick. They can be won on different tries. The album keeps the latest portrait of those with the most sheep, darns and all, so a ragged full pen replaces a tidy one. The suit is knitted up again for each try, though on two days some of it comes undone on the way to work.
 
