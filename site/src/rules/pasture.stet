@@ -1,4 +1,5 @@
 // One day's work in progress: a field, and everything that moves in it.
+import ./bleat { Bleat, ticks_between_bleats }
 import ./clock { tick_seconds, ticks_per_second }
 import ./field { Field, clear_of }
 import ./geometry {
@@ -46,7 +47,8 @@ pub type Pasture {
   pub readonly biting_ticks_left: Int = 0,
   pub readonly ticks_all_in: Int = 0,
   pub readonly chosen: Side = :rump,  // The side that he unpicks or darns.
-  ticks_darning: Int? = none,         // Since darning was turned on, or none while it's off.
+  pub readonly last_bleat: Bleat? = none,
+  ticks_darning: Int? = none,  // Since darning was turned on, or none while it's off.
   barriers: List<Capsule>,
 }
   // The gate never starts to shut, or stays shut, with a sheep outside it.
@@ -163,6 +165,24 @@ pub fn Pasture.toggle_darning(edit self) {
   }
 
   @ticks_darning = if @can_darn() and not @is_darning() { 0 } else { none }
+}
+
+pub fn Pasture.can_bleat(self) -> Bool {
+  if @is_biting() { return false }
+  last = @last_bleat else return true
+  @ticks - last.made_at >= ticks_between_bleats
+}
+
+pub fn Pasture.bleat(edit self) {
+  if @can_bleat() {
+    @last_bleat = Bleat(@wolf.pose.place, @ticks, @flock, @field.pen)
+  }
+}
+
+// The spot that a sheep is being called to, if it is.
+fn Pasture.call_to(self, number: Int) -> Vec? {
+  last = try @last_bleat
+  if last.is_calling(number, @ticks) { last.spot } else { none }
 }
 
 // What the flock has to go by, which doesn't change while the sheep take their turns.
@@ -373,6 +393,12 @@ fn Pasture.wish_of(self, sheep: Sheep, number: Int) -> Vec {
   }
 
   (place, mood) = (sheep.pose.place, @mood_of(sheep))
+
+  // A sheep believes its eyes before its ears, so a call only moves one that can't see him.
+  if mood == :grazing and @call_to(number) is some(spot) {
+    return sheep.answer(spot) + sheep.jostle(@flock)
+  }
+
   is_penned = @field.pen.holds(place)
   own_way = if mood != :grazing {
     sheep.urge(@wolf.pose, @wool.suit)

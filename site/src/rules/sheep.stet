@@ -38,6 +38,10 @@ spec fn slowest_following(gap: F64) -> F64 {
   if gap >= 82.0 { 30.0 } else if gap >= 55.0 { 3.0 } else { 0.0 }
 }
 
+fn Sheep.following_pace(self, gap: F64) -> F64 {
+  @breed.following_speed * ((gap - polite_distance) / 30.0).clamp(0.0, 1.0)
+}
+
 // The velocity that the sight of the wolf gives it, which is none if it can't see him.
 pub fn Sheep.urge(self, wolf: Pose, suit: Suit) -> Vec {
   claim answers_the_seen_side(result, @pose.place, wolf, suit)
@@ -45,7 +49,7 @@ pub fn Sheep.urge(self, wolf: Pose, suit: Suit) -> Vec {
 
   gap = distance(@pose.place, wolf.place)
   speed = match mood_at(@pose.place, wolf, suit) {
-    :following => @breed.following_speed * ((gap - polite_distance) / 30.0).clamp(0.0, 1.0)
+    :following => @following_pace(gap)
     :fleeing => @breed.fleeing_speed * (1.35 - gap / sight_range).clamp(0.0, 1.0)
     :grazing => 0.0
   }
@@ -60,6 +64,11 @@ pub fn Sheep.urge(self, wolf: Pose, suit: Suit) -> Vec {
   }
 
   reaction(@pose.place, wolf, suit).normalize_or_zero() * speed
+}
+
+// The velocity that a call to `spot` gives it.
+pub fn Sheep.answer(self, spot: Vec) -> Vec {
+  direction(@pose.place, spot) * @following_pace(distance(@pose.place, spot))
 }
 
 // A grazing sheep ambles a few steps now and then. Each one's number gives it its own habits.

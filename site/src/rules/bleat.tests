@@ -1,0 +1,186 @@
+// Bleating, played on the week's own fields.
+import ./field { Field }
+import ./geometry { capsule, circle, vec }
+import ./pasture { Pasture }
+import ./sheep { Breed }
+import ./sight { Pose }
+import ./suit { Side }
+import ./week { Day }
+import ./wolf { Steering }
+import ./wool { Wool }
+
+const east = vec(1.0, 0.0)
+
+fn Pasture.stand(edit self, ticks: Int) {
+  for _ in 0..ticks { @tick(Steering {}) }
+}
+
+fn Pasture.gap_to(self, number: Int) -> F64 {
+  distance(@wolf.pose.place, @flock[number].pose.place)
+}
+
+fn sheep_at(x: F64, y: F64, breed: Breed = :ewe) -> Sheep {
+  Sheep { pose: Pose { place: vec(x, y), facing: east }, breed }
+}
+
+// He faces east, halfway down Monday's field.
+fn meadow(x: F64, flock: [Sheep], wool: Wool = Wool()) -> Pasture {
+  Pasture(Day.monday.job().field, Pose { place: vec(x, 300.0), facing: east }, wool, flock.list())
+}
+
+fn after_bleating(take pasture: Pasture) -> Pasture {
+  pasture.bleat()
+  pasture
+}
+
+// All of its yarn lies well away from the field.
+fn no_suit() -> Wool {
+  var wool = Wool()
+  for side in Side.all {
+    wool.unravel_along(side, [vec(-100.0, 0.0), vec(-100.0, 401.0)])
+  }
+
+  wool
+}
+
+test "on Saturday morning one ewe hears him and comes, and the rest go on grazing" {
+  var quiet = Day.saturday.job().begin()
+  var called = after_bleating(quiet)
+  expect (called.gap_to(0).round(), called.gap_to(1).round()) == (419.0, 383.0)
+  expect called.last_bleat?.was_heard == List.filled_by(12, i => i == 1)
+  quiet.stand(60)
+  called.stand(60)
+  expect called.gap_to(1).is_near(383.0 - 90.0, 3.0)
+  for i, sheep in called.flock { expect (sheep == quiet.flock[i]) == (i != 1) }
+}
+
+test "on Friday morning a ram dawdles toward him for three seconds, and then grazes" {
+  var pasture = after_bleating(Day.friday.job().begin())
+  expect pasture.gap_to(3).round() == 313.0
+  pasture.stand(180)
+  expect pasture.gap_to(3).is_near(313.0 - 90.0, 3.0)
+  pasture.stand(60)
+  expect pasture.flock[3].velocity.length() < 13.1
+}
+
+test "a ewe goes to where he bleated, though he has moved on, and stops short of it" {
+  var pasture = after_bleating(meadow(150.0, [sheep_at(450.0, 300.0)]))
+  for _ in 0..180 {
+    pasture.tick(Steering { heading: (vec(150.0, 60.0) - pasture.wolf.pose.place) / 40.0 })
+    expect pasture.flock[0].pose.place.y == 300.0
+  }
+
+  expect distance(pasture.wolf.pose.place, vec(150.0, 60.0)) < 1.0
+  expect 150.0 + 45.0 < pasture.flock[0].pose.place.x < 150.0 + 60.0
+}
+
+test "a ewe in the pen and one that's far off do just what they would have done" {
+  var quiet = meadow(560.0, [sheep_at(850.0, 300.0), sheep_at(60.0, 60.0)])
+  var called = after_bleating(quiet)
+  for _ in 0..180 {
+    quiet.stand(1)
+    called.stand(1)
+    expect called.flock == quiet.flock
+  }
+}
+
+test "it carries just 400, and a sheep that strays into earshot afterward isn't called" {
+  var quiet = meadow(430.0, [sheep_at(750.0, 540.0), sheep_at(29.99, 300.0)])
+  var called = after_bleating(quiet)
+  expect called.gap_to(0) == 400.0 and called.last_bleat?.was_heard == [true, false].list()
+  quiet.stand(180)
+  called.stand(180)
+  expect called.gap_to(1) < 380.0 and called.flock[1] == quiet.flock[1]
+}
+
+test "a called sheep goes at its following pace for just 180 ticks, even along the boundary" (
+  breed: Breed,
+) {
+  // A wall keeps it from arriving, so that it still wants to hurry when the call ends.
+  field = Field { ..Day.monday.job().field, walls: [capsule(400.0, 0.0, 400.0, 600.0, 10.0)] }
+  wolf = Pose { place: vec(100.0, 40.0), facing: east }
+  var pasture = Pasture(field, wolf, Wool(), [sheep_at(480.0, 40.0, breed: breed)])
+  pasture.bleat()
+  pasture.stand(180)
+  expect distance(pasture.flock[0].velocity, -east * breed.following_speed) < 0.001
+  pasture.stand(1)
+  expect distance(pasture.flock[0].velocity, -east * breed.following_speed) > 2.0
+}
+
+test "a called sheep stops at a fence, and doesn't wear it" (breed: Breed) {
+  var wool = Wool()
+  wool.unravel_along(:rump, [vec(400.0, 200.0), vec(400.0, 400.0)])
+  var pasture = after_bleating(meadow(150.0, [sheep_at(480.0, 300.0, breed: breed)], wool: wool))
+  pasture.stand(180)
+  expect pasture.flock[0].pose.place.x.is_near(400.0 + breed.radius, 1.0)
+  expect pasture.wool == wool
+}
+
+test "a wall, a pond or a rail stops a called ewe" {
+  open = Day.monday.job().field
+  field = each(
+    Field { ..open, walls: [capsule(390.0, 200.0, 390.0, 400.0, 10.0)] },
+    Field { ..open, ponds: [circle(360.0, 300.0, 40.0)] },
+    Field { pen: Pen { west: 250.0, north: 200.0, east: 396.0, south: 400.0, gate: :north } },
+  )
+  wolf = Pose { place: vec(150.0, 300.0), facing: east }
+  var pasture = after_bleating(Pasture(field, wolf, Wool(), [sheep_at(480.0, 300.0)]))
+  pasture.stand(180)
+  expect distance(pasture.flock[0].pose.place, vec(413.0, 300.0)) < 0.01
+}
+
+test "a sheep that can see him follows or flees just as if he hadn't bleated" (breed: Breed) {
+  var quiet = meadow(150.0, [sheep_at(240.0, 300.0, breed: breed)], wool: each(Wool(), no_suit()))
+  var called = after_bleating(quiet)
+  expect called.last_bleat?.was_heard == [true].list()
+  for _ in 0..40 {
+    quiet.tick(Steering { heading: vec(0.0, -1.0) })
+    called.tick(Steering { heading: vec(0.0, -1.0) })
+    expect called.flock == quiet.flock
+  }
+}
+
+test "a naked wolf can call a sheep, but only as far as the edge of its sight" (breed: Breed) {
+  var pasture =
+    after_bleating(meadow(150.0, [sheep_at(400.0, 300.0, breed: breed)], wool: no_suit()))
+  for _ in 0..180 {
+    pasture.stand(1)
+    expect pasture.gap_to(0) > 178.0
+  }
+
+  expect pasture.gap_to(0).is_near(190.0, 3.0)
+}
+
+test "he's ready each morning, and again 600 ticks after a bleat" (day: Day, delay: u8) {
+  var pasture = day.job().begin()
+  expect pasture.can_bleat()
+  pasture.stand(Int(delay))
+  pasture.bleat()
+  pasture.stand(599)
+  expect not pasture.can_bleat() and after_bleating(pasture) == pasture
+  pasture.stand(1)
+  expect after_bleating(pasture).last_bleat?.made_at == Int(delay) + 600
+}
+
+test "he bleats while he darns, and it costs no stitches" {
+  var pasture = Day.thursday.job().begin()
+  pasture.toggle_darning()
+  pasture.bleat()
+  pasture.stand(180)
+  expect pasture.last_bleat is not none
+    and pasture.is_darning()
+    and pasture.wool.suit.total() == 150
+}
+
+test "he can bleat while a thread runs, but not while he bites it" {
+  var pasture = Day.monday.job().begin()
+  pasture.unpick()
+  expect pasture.can_bleat() and after_bleating(pasture).wool == pasture.wool
+  pasture.start_biting()
+  for _ in 0..40 {
+    expect after_bleating(pasture) == pasture
+    pasture.stand(1)
+  }
+
+  expect after_bleating(pasture).last_bleat?.made_at == 40
+}
