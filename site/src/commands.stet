@@ -5,12 +5,22 @@ import ./game
 import ./rules/suit { Side }
 import ./sound
 
-pub type Shortcut = bite | unpick | darn | choose(Side) | keep_facing | pause | start_over | mute
+pub type Shortcut =
+  | bite
+  | unpick
+  | darn
+  | bleat
+  | choose(Side)
+  | keep_facing
+  | pause
+  | start_over
+  | mute
 
 pub const all: List<Command<Shortcut>> = [
   Command { id: :bite, label: "Bite the thread", keys: "space" },
   Command { id: :unpick, label: "Unpick the chosen side", keys: "q" },
   Command { id: :darn, label: "Turn darning on or off", keys: "e" },
+  Command { id: :bleat, label: "Bleat to call the strays", keys: "b" },
   Command { id: :choose(:face), label: "Choose the hood", keys: "1" },
   Command { id: :choose(:left), label: "Choose the left flank", keys: "2" },
   Command { id: :choose(:right), label: "Choose the right flank", keys: "3" },
@@ -65,6 +75,7 @@ pub fn press_key(event: KeyEvent) {
     :bite => game.bite()
     :unpick => game.unpick()
     :darn => game.toggle_darning()
+    :bleat => game.bleat()
     :choose(side) => game.choose(side)
     :keep_facing => controls.toggle_facing_lock()
     :pause => if game.phase == :paused { game.play() } else { game.pause() }

@@ -69,6 +69,8 @@ pub fn unpick() { command(it => it.unpick()) }
 
 pub fn toggle_darning() { command(it => it.toggle_darning()) }
 
+pub fn bleat() { command(it => it.bleat()) }
+
 pub fn count_heads() {
   if @phase is :briefing | :counted { return }
   @phase = :counted
@@ -76,13 +78,12 @@ pub fn count_heads() {
   @saved.change(it => it.record(today, outcome, targets))
 }
 
-// The day waits for his first step, so that there's time to look the field over. A bite takes
-// time, so that starts it too.
+// The day waits for his first step, so that there's time to look the field over. A bite or a
+// bleat takes time, so those start it too.
 fn tick() {
   steering = controls.steering(@pasture.wolf.pose.place)
-  if @pasture.ticks == 0 and steering.heading.length() == 0.0 and not @pasture.is_biting() {
-    return
-  }
+  is_busy = @pasture.is_biting() or @pasture.last_bleat is not none
+  if @pasture.ticks == 0 and steering.heading.length() == 0.0 and not is_busy { return }
 
   change_aloud(it => it.tick(steering))
 }

@@ -127,6 +127,8 @@ test "the help lists the keys, and they do nothing while it's open" {
     "Unpick starts a fence",
     "Darn sews loose yarn",
     "Choose the hood",
+    "Bleat calls the strays",
+    "Bleat to call the strays",
   ] {
     expect tab.has_text(role(:dialog), words)
   }

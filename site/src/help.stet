@@ -30,6 +30,10 @@ pub view Help() {
         "Turn it on and walk over yarn that hasn't snapped, at half pace. A darn fools the sheep, but the farmer counts only the stitches that you kept on all day."
       </li>
       <li>
+        <b>"Bleat calls the strays. "</b>
+        "Sheep in earshot head for that spot for three seconds, unless they're in the pen. One that can see you still believes its eyes. You need ten seconds to get your breath back."
+      </li>
+      <li>
         <b>"Only sheep inside the gate count. "</b>
         "The day ends when they're all in, when you count heads, or at sunset, after three minutes."
       </li>

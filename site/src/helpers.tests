@@ -101,6 +101,11 @@ pub fn Twins.darn(edit self, side: Side) {
   @pasture.toggle_darning()
 }
 
+pub fn Twins.bleat(edit self) {
+  @tab.press("b")
+  @pasture.bleat()
+}
+
 pub fn Twins.color_at(self, place: Vec) -> TestColor { color_of(@tab, ".action", place.x, place.y) }
 
 // He scatters Wednesday's flock, and then turns north and presses half of it against the yarn until

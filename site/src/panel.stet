@@ -92,7 +92,7 @@ view Buttons() {
   live can_bite = @is_playing and game.pasture.can_bite()
 
   <div class="buttons">
-    // A second finger doesn't make a click, so the first three act as soon as they're pressed.
+    // A second finger doesn't make a click, so the first four act as soon as they're pressed.
     <button
       class.primary={@can_bite}
       disabled={not @can_bite}
@@ -117,6 +117,13 @@ view Buttons() {
       on.click={if event.click_count == 0 { game.toggle_darning() }}
     >
       <Icon name={icons.spool}/>"Darn" <kbd aria-hidden="true">"E"</kbd>
+    </button>
+    <button
+      disabled={not (@is_playing and game.pasture.can_bleat())}
+      on.pointerdown={if event.button == 0 { game.bleat() }}
+      on.click={game.bleat()}
+    >
+      <Icon name={icons.megaphone}/>"Bleat" <kbd aria-hidden="true">"B"</kbd>
     </button>
     <button
       aria-pressed={controls.is_sidling}

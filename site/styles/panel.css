@@ -141,7 +141,7 @@
 .buttons {
   display: flex;
   flex-wrap: wrap;
-  gap: 0.35rem;
+  gap: 0.25rem 0.35rem;
   touch-action: manipulation;
 }
 
@@ -149,13 +149,13 @@
   flex: auto;
   justify-content: start;
   gap: 0.3rem;
-  min-height: clamp(2rem, 5dvh, 2.75rem);
-  padding-inline: 0.4rem;
+  min-height: clamp(1.65rem, 4.3dvh, 2.75rem);
+  padding: 0 0.4rem;
   font-size: 0.8rem;
 }
 
-/* Bite thread and Keep facing have a row each, and the rest go in pairs. */
-.buttons button:nth-child(3n + 1) { flex-basis: 100% }
+/* Bite thread, Bleat and Keep facing have a row each, and the rest go in pairs. */
+.buttons button:is(:nth-child(1), :nth-child(4), :nth-child(5)) { flex-basis: 100% }
 
 .buttons kbd {
   margin-left: auto;

@@ -55,7 +55,9 @@
 
   .ledger b, .ledger i { display: inline; font-size: 0.7rem }
 
-  .buttons { display: grid; grid-template-columns: repeat(3, 1fr); gap: 0.25rem }
+  .buttons { display: grid; grid-template-columns: repeat(4, 1fr); gap: 0.25rem }
+
+  .buttons button:first-child { grid-column: span 2 }
 
   .buttons button {
     justify-content: center;
@@ -99,7 +101,11 @@
 
   .ledger { justify-content: center; gap: 0.4rem; font-size: 0.68rem; line-height: 1.2 }
 
-  .buttons { grid-template-columns: repeat(6, 1fr) }
+  .buttons { grid-template-columns: repeat(7, 1fr); gap: 0.15rem; margin-inline: -0.25rem }
+
+  .buttons button { font-size: min(0.75rem, 3.4vw) }
+
+  .buttons button:first-child { grid-column: auto }
 
   .advice { min-height: 2.3em; font-size: min(0.9rem, 3.7vw) }
 }
