@@ -12,6 +12,9 @@ import ./rules/geometry { Vec, vec }
 pub var lens = Lens {}
 var is_measured = false
 
+// The picture changes with each tick, and between them if he starts or stops darning, or bleats.
+live moment = (game.pasture.ticks, game.pasture.is_darning(), game.pasture.last_bleat?.made_at)
+
 fn watch_size(element: HTMLElement) {
   ResizeObserver(_ => {
     size = vec(F64(element.client_width), F64(element.client_height))
@@ -36,14 +39,13 @@ fn paint_once(canvas: HTMLCanvasElement) {
 fn keep_painted(canvas: HTMLCanvasElement) {
   brush = brush_for(canvas) else return
   loop {
-    // Darning can be turned on while the clock is still waiting.
-    painted = (game.pasture.ticks, game.pasture.is_darning())
+    painted = @moment
     paint_action(brush, game.pasture, @lens.turn())
     if controls.destination is some(place) {
       paint_destination(brush, place, game.pasture.wolf.pose.place)
     }
 
-    await until (game.pasture.ticks, game.pasture.is_darning()) != painted
+    await until @moment != painted
   }
 }
 

@@ -1,6 +1,7 @@
 // Everything in a field that moves, which is painted afresh for each frame.
 import browser
 import math { pi, tau }
+import ../rules/bleat { Bleat, call_ticks, earshot }
 import ../rules/clock { tick_seconds }
 import ../rules/field { height, width }
 import ../rules/geometry { Vec, angle_of, distance, from_angle, vec }
@@ -33,7 +34,42 @@ pub fn paint_action(brush: Brush, pasture: Pasture, turn: F64) {
     paint_mood(brush, sheep.pose.place, pasture.mood_of(sheep), -turn)
   }
 
+  if pasture.last_bleat is some(last) { paint_bleat(brush, last, pasture.ticks, -turn) }
   paint_dusk(brush, F64(daylight_ticks - pasture.ticks) * tick_seconds)
+}
+
+// It shows for as long as it calls, and fades over the last third of that.
+fn paint_bleat(brush: Brush, call: Bleat, ticks: Int, angle: F64) {
+  age = ticks - call.made_at
+  if age >= call_ticks { return }
+  brush.save()
+  brush.global_alpha = min(1.0, 3.0 * F64(call_ticks - age) / F64(call_ticks))
+  brush.begin_path()
+  brush.arc(call.spot.x, call.spot.y, earshot, 0, tau)
+  outline(brush, "#f0c04f", 5.0)
+  running_stitch(brush, ink, 1.6)
+
+  // The word goes just above the spot, so as not to hide him, but never off the field.
+  above = call.spot - from_angle(angle).perpendicular() * 42.0
+  room = vec(56.0, 24.0).rotate(from_angle(angle)).map(F64.abs)
+  place = vec(above.x.clamp(room.x, width - room.x), above.y.clamp(room.y, height - room.y))
+  placed(brush, place, angle, 1.0, () => paint_baa(brush, F64(age) * tick_seconds))
+  brush.restore()
+}
+
+fn paint_baa(brush: Brush, seconds: F64) {
+  brush.font = "italic 700 38px Georgia, 'Times New Roman', serif"
+  brush.text_align = :center
+  brush.fill_style = cream
+  brush.stroke_style = ink
+  brush.line_width = 6.0
+  for i, letter in ["B", "a", "a", "?"] {
+    wobble = seconds * 11.0 + F64(i) * 1.9
+    placed(brush, vec((F64(i) - 1.5) * 24.0, wobble.sin() * 3.5), wobble.cos() * 0.16, 1.0, () => {
+      brush.stroke_text(letter, 0, 12)
+      brush.fill_text(letter, 0, 12)
+    })
+  }
 }
 
 // The light turns to evening over the last minute.

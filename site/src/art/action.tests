@@ -132,3 +132,25 @@ test "snapped yarn is drawn just where it was, however much other yarn he has pi
 
   expect curls >= 3
 }
+
+// Whether the dark edge of a letter lies somewhere on a line across `place`.
+fn shows_lettering(twins: Twins, place: Vec) -> Bool {
+  List
+    .filled_by(16, i => place + vec(F64(i * 3 - 24), 0.0))
+    .any(point => is_like(twins.color_at(point), 46, 39, 51))
+}
+
+test "a bleat's word and its ring stay where he made it, until the call is over" {
+  var twins = Twins(:monday)
+  (word, edge) = (vec(90.0, 260.0), vec(490.0, 300.0))
+  expect not shows_lettering(twins, word) and twins.color_at(edge).a == 0
+  twins.bleat()
+  expect shows_lettering(twins, word) and twins.color_at(edge).a == 255
+  twins.trot(:down, 4)
+  expect shows_lettering(twins, word) and twins.color_at(edge).a == 255
+  for x in [484.0, 496.0] { expect twins.color_at(vec(x, 300.0)).a == 0 }
+  twins.stand(10)
+  expect twins.color_at(edge).a > 0
+  twins.stand(1)
+  expect not shows_lettering(twins, word) and twins.color_at(edge).a == 0
+}
