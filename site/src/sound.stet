@@ -28,6 +28,7 @@ pub fn play(cue: Cue) {
     :penned(count) => pluck(context, note(count + 1), note(count + 1), 0.12, 0.6)
     :welcome => bleat(context, 230.0, 0.5)
     :alarm => bleat(context, 370.0, 0.3)
+    :bleat => bleat_like_a_wolf(context)
   }
 }
 
@@ -56,17 +57,32 @@ fn pluck(context: AudioContext, pitch: F64, last_pitch: F64, volume: F64, second
   sound_for(context, tone, seconds)
 }
 
-// A buzz with a wobble in its pitch, through a filter that gives it the vowel of "baa".
 fn bleat(context: AudioContext, pitch: F64, seconds: F64) {
   if context.current_time - @last_bleat < seconds_between_bleats { return }
   @last_bleat = context.current_time
   voice = OscillatorNode(context, type: :sawtooth, frequency: pitch + F64(Random.below(70)))
-  wobble = OscillatorNode(context, frequency: 13.0)
-  depth = GainNode(context, gain: pitch / 14.0)
+  say_baa(context, voice, 13.0, pitch / 14.0, seconds * 1.5)
+}
+
+// He starts too gruff, wobbles too slowly, and cracks upward into the start of a howl.
+fn bleat_like_a_wolf(context: AudioContext) {
+  voice = OscillatorNode(context, type: :sawtooth)
+  voice.frequency.set_value_at_time(105.0, context.current_time)
+  for (pitch, seconds) in [(130.0, 0.35), (290.0, 0.42), (440.0, 1.0)] {
+    voice.frequency.exponential_ramp_to_value_at_time(pitch, context.current_time + seconds)
+  }
+
+  say_baa(context, voice, 6.0, 22.0, 1.5)
+}
+
+// A buzz with a wobble in its pitch, through a filter that gives it the vowel of "baa".
+fn say_baa(context: AudioContext, voice: OscillatorNode, wobble_rate: F64, wobble_depth: F64, seconds: F64) {
+  wobble = OscillatorNode(context, frequency: wobble_rate)
+  depth = GainNode(context, gain: wobble_depth)
   vowel = BiquadFilterNode(context, type: :bandpass, frequency: 1100.0, q: 2.0)
   wobble.connect(depth)
   depth.connect(voice.frequency)
   voice.connect(vowel)
-  vowel.connect(fading(context, 0.22, seconds * 1.5))
-  for oscillator in [voice, wobble] { sound_for(context, oscillator, seconds * 1.5) }
+  vowel.connect(fading(context, 0.22, seconds))
+  for oscillator in [voice, wobble] { sound_for(context, oscillator, seconds) }
 }

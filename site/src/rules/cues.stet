@@ -1,7 +1,7 @@
 // The things that make a noise, which are found by comparing one moment with the next.
 import ./pasture { Pasture }
 
-pub type Cue = snag | stitch(left: Int) | snap | welcome | alarm | penned(count: Int)
+pub type Cue = snag | stitch(left: Int) | snap | welcome | alarm | penned(count: Int) | bleat
 
 pub data Tally {
   is_snagged: Bool,
@@ -10,6 +10,7 @@ pub data Tally {
   following: Int,
   fleeing: Int,
   penned: Int,
+  bleated_at: Int? = none,
 }
 
 pub fn Tally.of(pasture: Pasture) -> Tally {
@@ -20,6 +21,7 @@ pub fn Tally.of(pasture: Pasture) -> Tally {
     following: pasture.flock.count(sheep => pasture.mood_of(sheep) == :following),
     fleeing: pasture.flock.count(sheep => pasture.mood_of(sheep) == :fleeing),
     penned: pasture.head_count(),
+    bleated_at: pasture.last_bleat?.made_at,
   }
 }
 
@@ -37,5 +39,6 @@ pub fn cues_between(before: Tally, after: Tally) -> List<Cue> {
   }
 
   if after.penned > before.penned { cues.push(:penned(after.penned)) }
+  if after.bleated_at != before.bleated_at { cues.push(:bleat) }
   cues
 }
