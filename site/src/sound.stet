@@ -76,7 +76,13 @@ fn bleat_like_a_wolf(context: AudioContext) {
 }
 
 // A buzz with a wobble in its pitch, through a filter that gives it the vowel of "baa".
-fn say_baa(context: AudioContext, voice: OscillatorNode, wobble_rate: F64, wobble_depth: F64, seconds: F64) {
+fn say_baa(
+  context: AudioContext,
+  voice: OscillatorNode,
+  wobble_rate: F64,
+  wobble_depth: F64,
+  seconds: F64,
+) {
   wobble = OscillatorNode(context, frequency: wobble_rate)
   depth = GainNode(context, gain: wobble_depth)
   vowel = BiquadFilterNode(context, type: :bandpass, frequency: 1100.0, q: 2.0)

@@ -1,6 +1,6 @@
 // His "Baa": who hears it, and for how long it calls them.
 import ./clock { ticks_per_second }
-import ./geometry { Vec, distance }
+import ./geometry { Vec, distance, is_on_map, squared_gap }
 import ./pen { Pen }
 import ./sheep { Sheep }
 
@@ -10,20 +10,36 @@ pub const ticks_between_bleats = 10 * ticks_per_second
 
 pub data Bleat {
   spot: Vec,
-  made_at: Int,           // The day's ticks so far, when he made it.
-  was_heard: List<Bool>,  // By each sheep of the flock, which is settled there and then.
+  made_at: Int,        // The day's ticks so far, when he made it.
+  hearers: List<Int>,  // Their numbers in the flock, which are settled there and then.
 }
 
 // Sheep in the pen have their hay, and take no notice.
 pub fn Bleat.new(spot: Vec, made_at: Int, flock: [Sheep], pen: Pen) -> Bleat {
-  was_heard =
-    flock.map(sheep => carries(spot, sheep.pose.place) and not pen.holds(sheep.pose.place))
-  Bleat { spot, made_at, was_heard }
+  claim identical(result.spot, spot) and result.made_at == made_at
+  claim every number, sheep in flock {
+    result.hearers.has(number)
+      == (carries(spot, sheep.pose.place) and not pen.holds(sheep.pose.place))
+  }
+
+  var hearers = List<Int>()
+  for number, sheep in flock {
+    if carries(spot, sheep.pose.place) and not pen.holds(sheep.pose.place) { hearers.push(number) }
+  }
+
+  Bleat { spot, made_at, hearers }
 }
 
-fn carries(spot: Vec, place: Vec) -> Bool { distance(spot, place) <= earshot }
+fn carries(spot: Vec, place: Vec) -> Bool {
+  claim if is_on_map(spot) and is_on_map(place) {
+    gap = squared_gap(place, spot).sqrt()
+    if result { gap <= 400.001 } else { gap >= 399.999 }
+  }
+
+  distance(spot, place) <= earshot
+}
 
 // Whether it calls the flock's sheep of this number, on the tick that brings the day to `ticks`.
 pub fn Bleat.is_calling(self, number: Int, ticks: Int) -> Bool {
-  @was_heard[number] and ticks - @made_at <= call_ticks
+  @hearers.has(number) and ticks - @made_at <= call_ticks
 }

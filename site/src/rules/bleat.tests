@@ -47,7 +47,7 @@ test "on Saturday morning one ewe hears him and comes, and the rest go on grazin
   var quiet = Day.saturday.job().begin()
   var called = after_bleating(quiet)
   expect (called.gap_to(0).round(), called.gap_to(1).round()) == (419.0, 383.0)
-  expect called.last_bleat?.was_heard == List.filled_by(12, i => i == 1)
+  expect called.last_bleat?.hearers == [1].list()
   quiet.stand(60)
   called.stand(60)
   expect called.gap_to(1).is_near(383.0 - 90.0, 3.0)
@@ -87,7 +87,7 @@ test "a ewe in the pen and one that's far off do just what they would have done"
 test "it carries just 400, and a sheep that strays into earshot afterward isn't called" {
   var quiet = meadow(430.0, [sheep_at(750.0, 540.0), sheep_at(29.99, 300.0)])
   var called = after_bleating(quiet)
-  expect called.gap_to(0) == 400.0 and called.last_bleat?.was_heard == [true, false].list()
+  expect called.gap_to(0) == 400.0 and called.last_bleat?.hearers == [0].list()
   quiet.stand(180)
   called.stand(180)
   expect called.gap_to(1) < 380.0 and called.flock[1] == quiet.flock[1]
@@ -132,7 +132,7 @@ test "a wall, a pond or a rail stops a called ewe" {
 test "a sheep that can see him follows or flees just as if he hadn't bleated" (breed: Breed) {
   var quiet = meadow(150.0, [sheep_at(240.0, 300.0, breed: breed)], wool: each(Wool(), no_suit()))
   var called = after_bleating(quiet)
-  expect called.last_bleat?.was_heard == [true].list()
+  expect called.last_bleat?.hearers == [0].list()
   for _ in 0..40 {
     quiet.tick(Steering { heading: vec(0.0, -1.0) })
     called.tick(Steering { heading: vec(0.0, -1.0) })

@@ -61,7 +61,13 @@ pub type Pasture {
     @wool.thread is none and @biting_ticks_left <= 0 and @wool.suit.stitches(@chosen) < 50
   }
 
+  // His last bleat was made during this try, and never lies in the future.
+  claim @ticks >= 0
+  claim if @last_bleat is some(last) { 0 <= last.made_at <= @ticks }
+
 pub fn Pasture.new(field: Field, start: Pose, take wool: Wool, take flock: List<Sheep>) -> Pasture {
+  claim result.last_bleat is none and result.can_bleat()
+
   Pasture { field, wolf: Wolf { pose: start }, wool, flock, barriers: field.barriers() }
 }
 
@@ -174,6 +180,16 @@ pub fn Pasture.can_bleat(self) -> Bool {
 }
 
 pub fn Pasture.bleat(edit self) {
+  spec is_out_of_breath = old @last_bleat is some(last) and old @ticks < last.made_at + 600
+  claim if @biting_ticks_left > 0 or is_out_of_breath {
+    identical(self, old self)
+  } else {
+    identical(@last_bleat, some(Bleat(@wolf.pose.place, @ticks, @flock, @field.pen)))
+  }
+
+  // It costs no stitches, and interrupts nothing.
+  claim identical(self, Pasture { ..old self, last_bleat: @last_bleat })
+
   if @can_bleat() {
     @last_bleat = Bleat(@wolf.pose.place, @ticks, @flock, @field.pen)
   }
@@ -186,10 +202,16 @@ fn Pasture.call_to(self, number: Int) -> Vec? {
 }
 
 // What the flock has to go by, which doesn't change while the sheep take their turns.
-spec data Scene { wolf: Pose, suit: Suit, pen: Pen }
+spec data Scene { wolf: Pose, suit: Suit, pen: Pen, last_bleat: Bleat?, ticks: Int }
 
 spec fn Pasture.scene(self) -> Scene {
-  Scene { wolf: @wolf.pose, suit: @wool.suit, pen: @field.pen }
+  Scene {
+    wolf: @wolf.pose,
+    suit: @wool.suit,
+    pen: @field.pen,
+    last_bleat: @last_bleat,
+    ticks: @ticks,
+  }
 }
 
 // The wish of a sheep that can see him. Being in the pen makes no difference to its urge.
@@ -205,11 +227,24 @@ spec fn Scene.wish_in_sight(self, sheep: Sheep, crowd: [Sheep]) -> Vec {
   urge + sheep.jostle(crowd) + swerve
 }
 
-spec fn Scene.has_steered(self, before: Sheep, after: Sheep, crowd: [Sheep]) -> Bool {
+// Where he bleated, if this sheep heard it no more than three seconds ago.
+spec fn Scene.spot_heard_by(self, number: Int) -> Vec? {
+  if @last_bleat is some(last) and last.hearers.has(number) and @ticks <= last.made_at + 180 {
+    last.spot
+  } else {
+    none
+  }
+}
+
+spec fn Scene.has_steered(self, number: Int, before: Sheep, after: Sheep, crowd: [Sheep]) -> Bool {
   opaque
 
-  not @wolf.is_seen_from(before.pose.place)
-    or identical(after.velocity, before.eased_toward(@wish_in_sight(before, crowd)))
+  if @wolf.is_seen_from(before.pose.place) {
+    return identical(after.velocity, before.eased_toward(@wish_in_sight(before, crowd)))
+  }
+
+  spot = @spot_heard_by(number) else return true
+  identical(after.velocity, before.eased_toward(before.answer(spot) + before.jostle(crowd)))
 }
 
 // The stitch that the next tick picks up, which is on every sixth since darning was turned on.
@@ -226,9 +261,10 @@ pub fn Pasture.tick(edit self, steering: Steering) {
   claim @flock.size == old @flock.size
   claim if old @is_over() { identical(self, old self) }
 
-  // Every sheep that can see him reacts, on every tick. Those before it in the flock have moved.
+  // On every tick, every sheep that can see him reacts, and any other that's called answers. Those
+  // before it in the flock have moved.
   claim old @is_over() or every i, sheep in old @flock {
-    @scene().has_steered(sheep, @flock[i], @flock[..i] + (old @flock)[i..])
+    @scene().has_steered(i, sheep, @flock[i], @flock[..i] + (old @flock)[i..])
   }
 
   // The suit only comes apart by a thorn or a thread, and only a darn puts a stitch back on it.
@@ -256,6 +292,9 @@ pub fn Pasture.tick(edit self, steering: Steering) {
     or old @is_over()
     or (old @ticks_darning is some(ticks) and @ticks_darning == ticks + 1)
   claim if old @is_darning() and is_clear { @is_darning() == (@wool.suit.stitches(@chosen) < 50) }
+
+  // No sheep comes to hear a bleat later, and no call is drawn out.
+  claim identical(@last_bleat, old @last_bleat)
 
   // A bite counts down, and its last tick leaves no thread running.
   claim if not old @is_over() and old @is_biting() {
@@ -300,7 +339,7 @@ pub fn Pasture.tick(edit self, steering: Steering) {
 
     // Each sheep that has had its turn steered by the flock as it stood just then.
     invariant every i in 0..number {
-      scene.has_steered((old @flock)[i], @flock[i], @flock[..i] + (old @flock)[i..])
+      scene.has_steered(i, (old @flock)[i], @flock[i], @flock[..i] + (old @flock)[i..])
     }
 
     @move_sheep(number)
@@ -354,7 +393,7 @@ fn Pasture.move_sheep(edit self, number: Int) {
   proved require @ticks_all_in == 0
   proved require 0 <= number < @flock.size
 
-  claim @scene().has_steered(old @flock[number], @flock[number], old @flock)
+  claim @scene().has_steered(number, old @flock[number], @flock[number], old @flock)
   claim every i, other in old @flock { i == number or identical(@flock[i], other) }
   claim @wool.suit == old @wool.suit and @flock.size == old @flock.size
   claim @wool.has_only_unraveled_since(old @wool) and identical(@wool.thread, old @wool.thread)
@@ -382,6 +421,23 @@ fn Pasture.move_sheep(edit self, number: Int) {
 
 // The velocity that a sheep would choose, if nothing were in its way.
 fn Pasture.wish_of(self, sheep: Sheep, number: Int) -> Vec {
+  claim if not @wolf.pose.is_seen_from(sheep.pose.place)
+      and @scene().spot_heard_by(number) is some(spot) {
+    identical(result, sheep.answer(spot) + sheep.jostle(@flock))
+  } else {
+    identical(result, @own_wish_of(sheep, number))
+  }
+
+  // A sheep believes its eyes before its ears, so a call only moves one that can't see him.
+  if @call_to(number) is some(spot) and @mood_of(sheep) == :grazing {
+    sheep.answer(spot) + sheep.jostle(@flock)
+  } else {
+    @own_wish_of(sheep, number)
+  }
+}
+
+// Its wish when it isn't answering a call.
+fn Pasture.own_wish_of(self, sheep: Sheep, number: Int) -> Vec {
   spec sees_him = @wolf.pose.is_seen_from(sheep.pose.place)
   claim if sees_him { identical(result, @scene().wish_in_sight(sheep, @flock)) }
 
@@ -393,12 +449,6 @@ fn Pasture.wish_of(self, sheep: Sheep, number: Int) -> Vec {
   }
 
   (place, mood) = (sheep.pose.place, @mood_of(sheep))
-
-  // A sheep believes its eyes before its ears, so a call only moves one that can't see him.
-  if mood == :grazing and @call_to(number) is some(spot) {
-    return sheep.answer(spot) + sheep.jostle(@flock)
-  }
-
   is_penned = @field.pen.holds(place)
   own_way = if mood != :grazing {
     sheep.urge(@wolf.pose, @wool.suit)
@@ -433,4 +483,17 @@ pub proof fn out_of_sight_is_out_of_mind(one: Pasture, other: Pasture, sheep: Sh
   require not other.wolf.pose.is_seen_from(sheep.pose.place)
 
   claim identical(one.wish_of(sheep, number), other.wish_of(sheep, number))
+}
+
+// A sheep wants just what it would with no bleat if it didn't hear him, if that was more than three
+// seconds ago, or if it can see him.
+pub proof fn a_bleat_moves_only_the_called(called: Pasture, quiet: Pasture, number: Int) {
+  require identical(quiet, Pasture { ..called, last_bleat: none })
+  require 0 <= number < called.flock.size
+
+  spec sheep = called.flock[number]
+  claim if called.scene().spot_heard_by(number) is none
+      or called.wolf.pose.is_seen_from(sheep.pose.place) {
+    identical(called.wish_of(sheep, number), quiet.wish_of(sheep, number))
+  }
 }

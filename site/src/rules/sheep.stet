@@ -68,7 +68,16 @@ pub fn Sheep.urge(self, wolf: Pose, suit: Suit) -> Vec {
 
 // The velocity that a call to `spot` gives it.
 pub fn Sheep.answer(self, spot: Vec) -> Vec {
-  direction(@pose.place, spot) * @following_pace(distance(@pose.place, spot))
+  spec way = spot - @pose.place
+  spec is_measurable = is_on_map(@pose.place) and is_on_map(spot) and way.length() >= 1.0
+  claim if is_measurable { runs_along(result, way, slowest_following(way.length())) }
+
+  speed = @following_pace(distance(@pose.place, spot))
+  proof if is_measurable {
+    scaling_keeps_the_way(way, speed, slowest_following(way.length()))
+  }
+
+  direction(@pose.place, spot) * speed
 }
 
 // A grazing sheep ambles a few steps now and then. Each one's number gives it its own habits.
