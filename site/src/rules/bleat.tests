@@ -1,6 +1,6 @@
 // Bleating, played on the week's own fields.
 import ./field { Field }
-import ./geometry { capsule, circle, vec }
+import ./geometry { capsule, circle, from_angle, vec }
 import ./pasture { Pasture }
 import ./sheep { Breed }
 import ./sight { Pose }
@@ -183,4 +183,49 @@ test "he can bleat while a thread runs, but not while he bites it" {
   }
 
   expect after_bleating(pasture).last_bleat?.made_at == 40
+}
+
+test "a called sheep keeps coming once she's through the gate" {
+  var pasture = after_bleating(meadow(900.0, [sheep_at(620.0, 300.0), sheep_at(60.0, 60.0)]))
+  while pasture.head_count() == 0 and pasture.ticks < 180 { pasture.stand(1) }
+  pasture.stand(4)
+  expect pasture.head_count() == 1 and pasture.gap_to(0) > 190.0
+  expect pasture.flock[0].velocity.x > 103.0
+}
+
+// The velocity that a call asks for, worked out from the rule's own words.
+fn pace_toward(spot: Vec, sheep: Sheep) -> Vec {
+  way = spot - sheep.pose.place
+  if way.length() <= 52.0 { return Vec.zero() }
+  way / way.length() * sheep.breed.following_speed * min(1.0, (way.length() - 52.0) / 30.0)
+}
+
+type Across = Int where 40 <= it <= 920
+type Down = Int where 140 <= it <= 560
+
+test "wherever he bleats and then runs, a lone sheep answers just when the rule says" (
+  x: Across,
+  place: (Across, Down),
+  breed: Breed,
+  direction: u8,
+  is_naked: Bool,
+) {
+  sheep = sheep_at(F64(place.0), F64(place.1), breed: breed)
+  var quiet = meadow(F64(x), [sheep], wool: if is_naked { no_suit() } else { Wool() })
+  var called = after_bleating(quiet), has_answered = false
+  is_penned = 700 < place.0 < 930 and 195 < place.1 < 405
+  hears = (place.0 - x).pow(2) + (place.1 - 300).pow(2) <= 160_000 and not is_penned
+  steering = Steering { heading: from_angle(F64(direction)) }
+  while called.ticks < 180 and not called.is_over() {
+    before = called.flock[0]
+    quiet.tick(steering)
+    called.tick(steering)
+    if hears and called.mood_of(before) == :grazing {
+      eased = before.velocity.mix(pace_toward(vec(F64(x), 300.0), before), 7.0 / 60.0)
+      expect distance(called.flock[0].velocity, eased) < 0.000001
+      has_answered = true
+    }
+
+    expect has_answered or called.flock == quiet.flock
+  }
 }

@@ -34,7 +34,7 @@ expect Day.thursday.job().begin().wool.suit == Suit { rump: 0 }
 expect Day.saturday.next() == :sunday and Day.sunday.next() is none
 
 // The player chases one sheep, or else runs off in some direction, for up to four seconds.
-type Lunge { chases: u8?, direction: u8, ticks: u8, is_sidling: Bool, bites: Bool }
+type Lunge { chases: u8?, direction: u8, ticks: u8, is_sidling: Bool, bites: Bool, bleats: Bool }
 
 fn Lunge.steering(self, pasture: Pasture) -> Steering {
   heading = match @chases {
@@ -53,6 +53,7 @@ test "however he runs about, sheep pass no wall, and enter or leave the pen only
   var pasture = day.job().begin()
   (pen, barriers) = (pasture.field.pen, pasture.field.barriers())
   for lunge in lunges {
+    if lunge.bleats { pasture.bleat() }
     if lunge.bites { pasture.start_biting() }
     for _ in 0..Int(lunge.ticks) {
       before = pasture.flock.map(sheep => sheep.pose.place)
@@ -74,6 +75,7 @@ test "however he runs about, sheep pass no wall, and enter or leave the pen only
 fn play(day: Day, lunges: [Lunge], check: fn(Pasture, Pasture)) {
   var pasture = day.job().begin()
   for lunge in lunges {
+    if lunge.bleats { pasture.bleat() }
     if lunge.bites { pasture.start_biting() }
     for _ in 0..Int(lunge.ticks) {
       if pasture.is_over() { return }
@@ -286,6 +288,7 @@ test "however he unpicks and darns, just the right stitch is picked up, and the 
   set_time_limit(120s)
   var pasture = day.job().begin(), turned_on_at = 0
   for stint in stints {
+    if stint.lunge.bleats { pasture.bleat() }
     pasture.choose(stint.side)
     if stint.needlework == :unpick { pasture.unpick() }
     if stint.needlework == :darn {
