@@ -51,7 +51,7 @@ Distances are in the field's units, of which it's 960 by 600. The proofs about t
 - Proved: a sheep sees him from within 190, and sees the side of him that's nearest to it. It follows if that side has 26 stitches or more, kept and darned together, and otherwise flees, whatever the other three sides have. A whole suit frightens nobody, and nobody follows a naked wolf.
 - Proved: a fleeing sheep's urge is straight away from him, at 40 a second or more. A follower's is never away from him, and is straight toward him unless it's within 55. That leaves out a sheep within 1 of his middle, or within 0.01 of the edge of its sight.
 - Proved: on every tick, every sheep that can see him steers by that urge, in the pen or out of it. Only two things are added: the jostling of sheep that press on it, and, for one that's fleeing, a swerve toward the rest of the flock and, outside the pen, away from the last 80 before the field's edge. Both are nothing for a sheep that's 161 from any other and 80 from the edge. What a sheep that can't see him wants doesn't depend on where else he is or what he wears.
-- Only tested: that a swerve never turns a fleeing sheep round, so that it still sets off away from him at 20 a second or more. The same goes for how near a sheep has to be to jostle, which can outweigh the urge, and for how a sheep that can't see him steers. The proofs stop at a sheep's velocity, so its step is only tested too, along with how walls, yarn and the wolf's body stop it. They take it that everyone stays on the field and that he always faces some way, which is tested by generated play.
+- Only tested: that a swerve never turns a fleeing sheep round, so that it still sets off away from him at 20 a second or more. The same goes for how near a sheep has to be to jostle, which can outweigh the urge, and for how a sheep steers that can't see him and isn't called. The proofs stop at a sheep's velocity, so its step is only tested too, along with how walls, yarn and the wolf's body stop it. They take it that everyone stays on the field and that he always faces some way, which is tested by generated play.
 
 **Stitches on the suit and stitches on the ground always add up to 200.**
 - Proved, of every value that the wool can take. Yarn that has snapped still lies on the ground and still counts. The stitches that a day's result gives as lost are the number on the ground.
@@ -64,6 +64,11 @@ Distances are in the field's units, of which it's 960 by 600. The proofs about t
 - Proved: with a full pen, the button for stitches is won just when the kept ones reach the target. A portrait is "Every Inch a Sheep" just when the suit is whole and has no darns.
 - Only tested: his half pace, that worn yarn is new when it's laid again, that a thread which ends within its first tick still turns darning off, how each try begins, and that an older album opens undarned.
 
+**A bleat never calls a sheep that didn't hear it, no call lasts more than three seconds, and bleating costs no stitches.**
+- Proved: he can bleat just when he isn't biting and hasn't bleated in the last 600 ticks. Just the sheep that are then within 400 and outside the pen hear it, and no tick changes who heard, where or when. Bleating changes nothing else, so the wool, a thread and darning are left as they were.
+- Proved: on each of the next 180 ticks, every sheep that heard and can't see him steers by the call, with only jostling added. The call is never away from the spot, and is straight toward it unless the sheep is within 55. That leaves out one within 1 of the spot. Any other sheep, and every sheep after those ticks, wants just what it would with no bleat.
+- Only tested: a called sheep's exact pace and where it stops, that walls, rails, ponds and yarn stop it and that it wears no yarn, and what the clock, a pause and a new try do. That a try with no bleat plays as it did before was compared once, by hand, with the older build.
+
 **A sheep counts as penned only while it's inside the gate.**
 - Proved: the head count, during the day and at its end, is the number of sheep whose middles are within the pen's four sides at that moment. A tick never moves the pen or changes the flock's size. The gate shuts when the whole flock has been inside for 90 ticks running, which is a second and a half, and a day ends by itself just then or after three minutes.
 - Only tested: that the gate is the only way in or out. On all seven fields, sheep of each breed are driven and shoved at the rails from both sides, and there's generated play as well.
@@ -72,7 +77,7 @@ It's also proved that no button is won with a sheep left out, that recording a d
 
 A few things are checked as it runs, and not proved, such as that a day's result has at most 20 sheep, and that no side has more darns than stitches. A saved album that breaks either rule is set aside.
 
-Nothing that the page shows is proved. Page tests play it by keys, mouse and touch, and read back its figures and pixels of the field and the portrait. Some play the same day by the rules alone, and compare the picture with that: each sheep and the heart or alarm over it, each stitch of yarn that no animal hides, and the pale and dark ground. Those use chosen moments of a few days, so they don't cover every picture. A scripted shepherd wins all 21 buttons with no needlework, so they can all be won. Nobody has listened to the sounds.
+Nothing that the page shows is proved. Page tests play it by keys, mouse and touch, and read back its figures and pixels of the field and the portrait. Some play the same day by the rules alone, and compare the picture with that: each sheep and the heart or alarm over it, each stitch of yarn that no animal hides, and the pale and dark ground. Those use chosen moments of a few days, so they don't cover every picture. A scripted shepherd wins all 21 buttons with no needlework or bleating, so they can all be won. Nobody has listened to the sounds.
 
 ## The code
 
