@@ -66,7 +66,7 @@ Distances are in the field's units, of which it's 960 by 600. The proofs about t
 
 **A bleat never calls a sheep that didn't hear it, no call lasts more than three seconds, and bleating costs no stitches.**
 - Proved: he can bleat just when he isn't biting and hasn't bleated in the last 600 ticks. Just the sheep that are then within 400 and outside the pen hear it, and no tick changes who heard, where or when. Bleating changes nothing else, so the wool, a thread and darning are left as they were.
-- Proved: on each of the next 180 ticks, every sheep that heard and can't see him steers by the call, with only jostling added. The call is never away from the spot, and is straight toward it unless the sheep is within 55. That leaves out one within 1 of the spot. Any other sheep, and every sheep after those ticks, wants just what it would with no bleat.
+- Proved: on each of the next 180 ticks, every sheep that heard and can't see him steers by the call, with only jostling added. The call is never away from the spot, and is straight toward it unless the sheep is within 55. That leaves out one within 1 of the spot, and again takes it that everyone is on the field. Any other sheep, and every sheep after those ticks, wants just what it would with no bleat.
 - Only tested: a called sheep's exact pace and where it stops, that walls, rails, ponds and yarn stop it and that it wears no yarn, and what the clock, a pause and a new try do. That a try with no bleat plays as it did before was compared once, by hand, with the older build.
 
 **A sheep counts as penned only while it's inside the gate.**
