@@ -45,29 +45,34 @@ A day ends when the whole flock has been in the pen for a second and a half, whe
 
 ## The rules that it keeps
 
-Distances are in the field's units, of which it's 960 by 600. The proofs about them allow a thousandth or so for rounding.
+The field is 960 by 600 units, and a tick is a sixtieth of a second. The proofs have three limits in common:
+- They cover the game's rules, and not the page. Taking the keys, running the clock, drawing, and saving the album are only tested.
+- They say which way a sheep steers, and not where it ends up. Its step is only tested, and so is how walls, rails, ponds, yarn and the wolf's body stop it.
+- They allow a thousandth or so for rounding, and leave out the direction of a sheep that's within 1 of him or of the spot where he bleated, or within 0.01 of the edge of its sight. They take it that everyone stays on the field and that he always faces some way, which is tested by generated play.
 
 **Each sheep reacts to the side of the wolf that it can see.**
 - Proved: a sheep sees him from within 190, and sees the side of him that's nearest to it. It follows if that side has 26 stitches or more, kept and darned together, and otherwise flees, whatever the other three sides have. A whole suit frightens nobody, and nobody follows a naked wolf.
-- Proved: a fleeing sheep's urge is straight away from him, at 40 a second or more. A follower's is never away from him, and is straight toward him unless it's within 55. That leaves out a sheep within 1 of his middle, or within 0.01 of the edge of its sight.
-- Proved: on every tick, every sheep that can see him steers by that urge, in the pen or out of it. Only two things are added: the jostling of sheep that press on it, and, for one that's fleeing, a swerve toward the rest of the flock and, outside the pen, away from the last 80 before the field's edge. Both are nothing for a sheep that's 161 from any other and 80 from the edge. What a sheep that can't see him wants doesn't depend on where else he is or what he wears.
-- Only tested: that a swerve never turns a fleeing sheep round, so that it still sets off away from him at 20 a second or more. The same goes for how near a sheep has to be to jostle, which can outweigh the urge, and for how a sheep steers that can't see him and isn't called. The proofs stop at a sheep's velocity, so its step is only tested too, along with how walls, yarn and the wolf's body stop it. They take it that everyone stays on the field and that he always faces some way, which is tested by generated play.
+- Proved: a fleeing sheep wants to run straight away from him, at 40 a second or more. A follower wants to come straight toward him. Within 55 it may stop, but it never wants to back away.
+- Proved: on every tick, every sheep that can see him steers that way, in the pen or out of it. Only jostling and, if it's fleeing, a swerve can bend its course, and neither touches a sheep that's 161 from any other and 80 from the field's edge. What a sheep that can't see him wants doesn't depend on where he is or what he wears.
+- Only tested: which way jostling and a swerve push, and how hard. Sheep that are pressed together move apart, even if that takes one toward a bare side. A fleeing sheep swerves toward the flock and off the boundary, but never so hard that it turns round. How a grazing sheep steers is only tested too.
 
 **Stitches on the suit and stitches on the ground always add up to 200.**
 - Proved, of every value that the wool can take. Yarn that has snapped still lies on the ground and still counts. The stitches that a day's result gives as lost are the number on the ground.
-- Proved: apart from darning, no stitch goes back on the suit during a day, and none on the ground is moved, picked up or mended. A thread only starts by Unpick, or when a thorn has been found touching him, and the suit loses nothing without a thread or a thorn. Unpick starts one from the chosen side at his middle just when it's available, and choosing a side leaves the wool as it is. A bite takes 40 ticks, and leaves no thread running. However gently he's steered, a step with a thorn touching him leaves a thread running, unless he's biting or has no suit left. A thorn takes the side that's turned to it, and no other until that one is bare. Once all the yarn has snapped, it holds nobody back.
-- Only tested: finding the thorn and passing on where it is, how many stitches a bramble or a running thread costs, where the yarn falls, and that it holds back a grazing, following or fleeing sheep, and for how long. No sheep's middle gets over yarn that hasn't snapped, even if he shoves it. That's checked on every step, and tested by generated play and on generated tangles.
+- Proved: apart from darning, no stitch goes back on the suit during a day, no yarn on the ground is moved or picked up, and snapped yarn stays snapped.
+- Proved: only Unpick or a thorn starts a thread, and the suit loses nothing without a thread or a thorn. Unpick starts it from the chosen side at his middle, just when it's available, and choosing a side leaves the wool as it is. A bite takes 40 ticks, and leaves no thread running.
+- Proved: however gently he's steered, a step among thorns leaves a thread running, unless he's biting or has no suit left. On each step a thorn takes only the side that's then turned to it, unless that side is bare. So one hedge can cost him some hood on the way in and some rump on the way out.
+- Only tested: finding which thorn touches him and where, how many stitches a bramble or a running thread costs, and where the yarn falls. So is the fence: how long it holds a sheep, and that a snapped stretch lets one through. No sheep's middle gets over yarn that hasn't snapped, even if he shoves it. That's checked on every step, and tested by generated play and on generated tangles.
 
 **Darning never makes wool, and the number of kept stitches never rises.**
-- Proved: a tick picks up a stitch just when it's a sixth since darning was turned on, and one that hasn't snapped has its middle within 40 of where he stands as the tick begins. It takes the nearest, or the latest laid of a tie. That one stitch leaves the ground, and the chosen side gains one darned stitch.
+- Proved: he picks up a stitch on every sixth tick since darning was turned on, if one that hasn't snapped has its middle within 40 of his as the tick begins, and at no other time. He takes the nearest, or the latest laid of a tie. That one stitch leaves the ground, and the chosen side gains one darned stitch.
 - Proved: no tick or move of his raises any side's kept stitches, and a side loses its darned ones first. Darning is never on while a thread runs, while he bites or with the chosen side full, and can be turned on at any other time. Clear of thorns, a tick turns it off only by filling the side.
 - Proved: with a full pen, the button for stitches is won just when the kept ones reach the target. A portrait is "Every Inch a Sheep" just when the suit is whole and has no darns.
 - Only tested: his half pace, that worn yarn is new when it's laid again, that a thread which ends within its first tick still turns darning off, how each try begins, and that an older album opens undarned.
 
 **A bleat never calls a sheep that didn't hear it, no call lasts more than three seconds, and bleating costs no stitches.**
 - Proved: he can bleat just when he isn't biting and hasn't bleated in the last 600 ticks. Just the sheep that are then within 400 and outside the pen hear it, and no tick changes who heard, where or when. Bleating changes nothing else, so the wool, a thread and darning are left as they were.
-- Proved: on each of the next 180 ticks, every sheep that heard and can't see him steers by the call, with only jostling added. The call is never away from the spot, and is straight toward it unless the sheep is within 55. That leaves out one within 1 of the spot, and again takes it that everyone is on the field. Any other sheep, and every sheep after those ticks, wants just what it would with no bleat.
-- Only tested: a called sheep's exact pace and where it stops, that walls, rails, ponds and yarn stop it and that it wears no yarn, and what the clock, a pause and a new try do. That a try with no bleat plays as it did before was compared once, by hand, with the older build.
+- Proved: on each of the next 180 ticks, every sheep that heard and can't see him steers by the call, with only jostling added. It wants to go straight to the spot, and within 55 it may stop, as a follower does. Any other sheep, and every sheep after those ticks, wants just what it would with no bleat.
+- Only tested: that a sheep which didn't hear him really moves as it would with no bleat, and that one whose call is over goes back to grazing. So are a called sheep's exact pace, where it stops, that it wears no yarn while it can't see him, and what a pause and a new try do. That a try with no bleat plays as it did before was compared once, by hand, with the older build.
 
 **A sheep counts as penned only while it's inside the gate.**
 - Proved: the head count, during the day and at its end, is the number of sheep whose middles are within the pen's four sides at that moment. A tick never moves the pen or changes the flock's size. The gate shuts when the whole flock has been inside for 90 ticks running, which is a second and a half, and a day ends by itself just then or after three minutes.
@@ -77,7 +82,7 @@ It's also proved that no button is won with a sheep left out, that recording a d
 
 A few things are checked as it runs, and not proved, such as that a day's result has at most 20 sheep, and that no side has more darns than stitches. A saved album that breaks either rule is set aside.
 
-Nothing that the page shows is proved. Page tests play it by keys, mouse and touch, and read back its figures and pixels of the field and the portrait. Some play the same day by the rules alone, and compare the picture with that: each sheep and the heart or alarm over it, each stitch of yarn that no animal hides, and the pale and dark ground. Those use chosen moments of a few days, so they don't cover every picture. A scripted shepherd wins all 21 buttons with no needlework or bleating, so they can all be won. Nobody has listened to the sounds.
+Page tests play the game by keys, mouse and touch, and read back its figures and pixels of the field and the portrait. Some play the same day by the rules alone, and compare the picture with that: each sheep and the heart or alarm over it, each stitch of yarn that no animal hides, and the pale and dark ground. Those use chosen moments of a few days, so they don't cover every picture. A scripted shepherd wins all 21 buttons with no needlework or bleating, so they can all be won. Nobody has listened to the sounds.
 
 ## The code
 
