@@ -25,3 +25,37 @@ These may all be deliberate, so I don't count them as bugs.
 - **A saved album that can't be read is set aside without a word.** The player sees an empty week. Its text is kept in storage, but the page offers no way back to it. Full storage does get a notice.
 - **A ragged full pen replaces a perfect portrait for good,** as README.md says. The buttons stay.
 - **B does nothing on a Russian layout,** where that key types "и". README.md says that such keys go by their letters, which leaves only the button.
+
+## 2027-01-09, of a1eec09
+
+I looked where the review above didn't, and its two bugs are still open. In Chromium I tried the built page at 41 screen sizes during play and near sunset, turning a phone during a drag, dark mode, forced colors, blocked storage, leaving and coming Back, a restart of the browser's graphics, places that he can't reach, and presses that land just as a card comes or goes. I played all seven days at random on the page, where the gauges, the kept stitches and the sum of 200 always agreed. I measured the sound, which peaked at a fifth of full scale and was silent when muted, but I didn't hear it. By the rules alone, 21 whole days with no bleat or needlework came out the same as before each of those tickets. I found four bugs. I had no real phone and no other browser.
+
+### Bugs
+
+**1. If the browser restarts its graphics, the field is gone for the rest of that day.**
+- Input: start Monday, take a few steps and pause. Have Chromium drop and restore its canvases, as it does when its GPU process ends. I sent the DevTools command `Browser.crashGpuProcess`, with `--use-angle=swiftshader --ignore-gpu-blocklist` so that the canvases were on a GPU. Go back to work.
+- Right: the field as it was, since the page, the day and both canvases all survive.
+- Seen: the grass, brambles, pond, walls and rails have vanished, and the animals walk on the page's navy background while the clock runs. Starting over doesn't bring them back, though choosing another day does. On an upright phone (390 by 664) the animals are also drawn a quarter turn out, so a tap above him sends him to the right, and the gate is off the picture.
+
+**2. Where a hedge meets the wall, biting doesn't free him, and each bite costs three stitches.**
+- Input: start Tuesday, click once on the top of the hedge at (440, 8), and wait five seconds, until he's standing at the wall. Then press Space every two seconds, six times, and touch nothing else.
+- Right: the first bite stops the run and costs nothing. README.md gives Bite thread as the way to "stop a run in the suit", and he's standing still. That's what happens after a click at (440, 60), in the same hedge.
+- Seen: he stays at (440, 35), and no cross shows that he's still being sent anywhere. After every bite the advice still says "Snagged!" and tells him to bite. The kept stitches go 175, 172, 169 and so on to 157, and his right flank falls from 43 to 25 and shows wolf.
+
+**3. A double click on Start work sends him into a bramble.**
+- Input: at 1280 by 800, double-click the middle of Monday's Start work, with 130 ms between the clicks, and wait four seconds.
+- Right: he stands at the start with 200 stitches at 0:00. The player only pressed a button, and README.md has the clock wait for his first step.
+- Seen: the clock starts, and he trots to where the button was. At 0:04 he has 169 stitches, so the button for keeping 200 is already lost. A double click on Try again leaves him 142. A double tap on a sideways phone (844 by 390) leaves him 149, though on an upright one he stays put.
+
+**4. After a second finger brushes the field, the steering finger is ignored.**
+- Input: on a touch screen of 390 by 664, start Monday and hold a finger at (200, 300). Touch (60, 100) with another for 80 ms, and lift that one. Then drag the first to (400, 300), over three seconds.
+- Right: he follows the only finger that's on the field, since README.md says that a drag steers him. The game invites a second finger, for Bite, Darn and Bleat.
+- Seen: he walks the other way, to (64, 107), and stays there for the whole drag.
+
+### For the owner to decide
+
+These may all be deliberate, so I don't count them as bugs.
+- **A press that was meant for the field can dismiss the head count.** On an upright phone the days appear just where Monday's pen was. A tap at (860, 300), 150 ms after the gate shuts, opens Thursday. On a keyboard, a Space that comes 100 ms too late for a bite opens Tuesday. The album keeps the result, but there's no way back to the card or to Save the portrait.
+- **The wait for the gate counts against the time target.** With all six in Monday's pen at 0:15, the day ends at 0:16 or 0:17, and "Pen the whole flock …in 0:15 or less" isn't won. Count heads skips that wait, but the advice says to wait for the gate.
+- **With forced colors,** as in Windows' high contrast, the gauges that aren't chosen look empty at 50 stitches, and on a white theme the Sound button can hardly be seen. The numbers still show.
+- **A sideways phone that leaves the page 280 px or less has to scroll,** by 6 px at 640 by 280 and 28 px at 568 by 270. Only the advice is cut off.
