@@ -9,11 +9,6 @@ It's written in Stet, whose pages are experimental. It has been tried only in Ch
     stet test           # runs the tests, of which the page's need Chromium
     stet release        # writes the site to site/dist
 
-## Questions for the owner
-
-The ticket for bleating leaves this open. It says what the game does today.
-- **Should a call outweigh what a sheep can see?** The ticket sends every sheep that heard to the spot, but the spec says that each sheep reacts to the side of him that it can see, and the ticket doesn't lift that rule. So sight wins. While a called sheep can see him it follows or flees as ever, and wears yarn as it does so. Out of his sight it takes up what's left of the call, so one that's called toward a bare side dithers at the edge of its sight. Otherwise a naked wolf could call the flock to his feet.
-
 ## Playing
 
 | To | Do |
@@ -40,6 +35,8 @@ The suit has four sides of 50 stitches, and a side shows wolf once it's down to 
 **A darn fools the sheep, but not the farmer.** A stitch on the suit is *kept* if it has never left it in this try, even on the way to work, and otherwise it's *darned*. Sheep go by both together, and a thread pulls out a side's darned stitches first. The button for stitches counts only kept ones, and a darned suit is never "Every Inch a Sheep". The farmer calls you a credit to your species only if the hood has 26 kept stitches.
 
 **Bleat** calls each sheep whose middle is within 400 of his at that moment, unless it's then in the pen. For the next 180 ticks, which is three seconds, a called sheep that can't see him heads straight for the spot where he bleated. It goes at its breed's following pace, and stops short and is jostled as a follower is. Walls, rails, ponds and yarn stop it as they would a grazing one. He can bleat with any suit or none, and while he darns or a thread runs, but not while he bites or until 600 ticks after his last bleat. A pause holds both the call and the wait, and each try begins with him ready.
+
+**What a sheep can see outweighs a call.** While a called sheep can see him it follows or flees as ever, and wears yarn as it does so. Out of his sight it takes up what's left of the call, so one that's called toward a bare side dithers at the edge of its sight.
 
 A day ends when the whole flock has been in the pen for a second and a half, when you count heads, or after three minutes. A full pen wins a button, and there's one more for keeping enough stitches and one for being quick. They can be won on different tries. The album keeps the latest portrait of those with the most sheep, darns and all, so a ragged full pen replaces a tidy one. The suit is knitted up again for each try, though on two days some of it comes undone on the way to work.
 
