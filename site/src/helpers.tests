@@ -1,5 +1,5 @@
 // Steps and questions that the page's tests share. Places are in the field's units.
-import test_tabs { BrowserTab, TestColor, css, open_tab, wait }
+import test_tabs { BrowserTab, TestColor, css, open_blank_tab, open_tab, wait }
 import ./rules/geometry { Vec, vec }
 import ./rules/pasture { Pasture }
 import ./rules/suit { Side }
@@ -9,6 +9,15 @@ import ./rules/wolf { Steering }
 // The game plays the same at any frame rate, and a low one makes the tests quick.
 pub fn open_game() -> BrowserTab {
   tab = open_tab("/")
+  tab.set_frame_rate(5)
+  tab
+}
+
+pub fn open_on_phone(across: Int, down: Int) -> BrowserTab {
+  tab = open_blank_tab()
+  tab.add_touch_screen()
+  tab.resize(across, down)
+  tab.visit("/")
   tab.set_frame_rate(5)
   tab
 }

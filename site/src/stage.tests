@@ -1,16 +1,7 @@
-import test_tabs { BrowserTab, css, open_blank_tab, wait }
-import ./helpers { hold }
+import test_tabs { css, wait }
+import ./helpers { hold, open_on_phone }
 
 with test_tabs
-
-fn open_on_phone(across: Int, down: Int) -> BrowserTab {
-  tab = open_blank_tab()
-  tab.add_touch_screen()
-  tab.resize(across, down)
-  tab.visit("/")
-  tab.set_frame_rate(5)
-  tab
-}
 
 test "the field and every button fit a screen of any shape while he works" {
   set_time_limit(120s)
