@@ -1,6 +1,8 @@
 // Presses that come just after a card's button has started play. Spots are in the screen's pixels.
 import test_tabs { BrowserTab, css, wait }
-import ./helpers { is_solid_at, open_game, open_on_phone, send_wolf, start_monday, text_of }
+import ./helpers {
+  is_solid_at, open_game, open_on_phone, point_at, send_wolf, start_monday, text_of,
+}
 import ./rules/geometry { Vec, vec }
 
 with test_tabs
@@ -12,13 +14,15 @@ fn middle_of(tab: BrowserTab, target: Str) -> Vec {
   vec(box.x + box.width / 2.0, box.y + box.height / 2.0).map(F64.round)
 }
 
-fn press(tab: BrowserTab, tool: Tool, spot: Vec) {
+fn press(tab: BrowserTab, tool: Tool, spot: Vec, length: Duration = 0s) {
   if tool == :finger {
     tab.finger_down(css("html"), spot.x, spot.y)
+    wait(length)
     tab.finger_up()
   } else {
     tab.point_at(css("html"), spot.x, spot.y)
     tab.pointer_down()
+    wait(length)
     tab.pointer_up()
   }
 }
@@ -77,4 +81,102 @@ test "a click in the same spot sends him there once it's 600 ms later" {
   field = tab.bounding_box(css("#field"))
   expect text_of(tab, ".time") == "0:06"
   expect tab.color_at(css(".action"), spot.x - field.x, spot.y - field.y).a == 255
+}
+
+table Starter  | label: Str {
+  start_work   | "Start work"
+  back_to_work | "Back to work"
+  start_over   | "Start over"
+  try_again    | "Try again"
+}
+
+// Begins Monday afresh, and scrolls to the button on its card.
+fn bring_up(tab: BrowserTab, starter: Starter) {
+  if tab.count(css(".sampler")) == 0 { tab.press("p") }
+  tab.click("Monday, 0 of 3 buttons")
+  if starter != :start_work { tab.press_in("Start work", "enter") }
+  if starter is :back_to_work | :start_over { tab.press("p") }
+  if starter == :try_again { tab.click("Count heads") }
+  tab.hover(starter.label)
+}
+
+// A press this far from the button's middle and this long after its click, held for `length`.
+data Echo { x: F64 = 0.0, y: F64 = 0.0, delay: Duration = 130ms, length: Duration = 0s }
+
+fn press_again(tab: BrowserTab, tool: Tool, spot: Vec, echo: Echo) {
+  wait(echo.delay)
+  press(tab, tool, spot + vec(echo.x, echo.y), length: echo.length)
+  wait(1600ms - echo.delay - echo.length)
+}
+
+// Between them, these screens put the field, the gauges and the panel's buttons under the cards.
+test "whatever is under it, a press does nothing within half a second and 30 px, and else acts" {
+  set_time_limit(120s)
+  (across, down, tool) =
+    each((1280, 800, Tool.mouse), (568, 320, Tool.finger), (320, 568, Tool.finger))
+  starter = each(Starter.all)
+  tab = if tool == :finger { open_on_phone(across, down) } else { open_game() }
+
+  // A key is never followed by a stray press, so it shows what the page should do.
+  bring_up(tab, starter)
+  tab.press_in(starter.label, "enter")
+  wait(1600ms)
+  untouched = tab.screen()
+  for echo in [Echo { delay: 490ms, length: 100ms }, Echo { x: 21.0, y: 21.0 }, Echo { y: -29.0 }] {
+    bring_up(tab, starter)
+    spot = middle_of(tab, starter.label)
+    press(tab, tool, spot)
+    press_again(tab, tool, spot, echo)
+    expect tab.screen() == untouched and tab.is_focused(css("#field"))
+  }
+
+  for echo in [Echo { delay: 510ms }, Echo { x: 22.0, y: -22.0 }] {
+    bring_up(tab, starter)
+    spot = middle_of(tab, starter.label)
+    tab.press_in(starter.label, "enter")
+    press_again(tab, tool, spot, echo)
+    pressed = tab.screen()
+    bring_up(tab, starter)
+    press(tab, tool, spot)
+    press_again(tab, tool, spot, echo)
+    expect tab.screen() == pressed
+  }
+}
+
+test "a stray press that's held and dragged steers nobody, and keys work all the while" {
+  tab = open_game()
+  press(tab, :mouse, middle_of(tab, "Start work"))
+  tab.pointer_down()
+  tab.press("2")
+  expect text_of(tab, `.gauges [aria-pressed="true"] b`) == "Left flank"
+  tab.press_in("Unpick", "enter")
+  expect text_of(tab, ".running b") == "Left flank"
+  wait(1s)
+  point_at(tab, 300.0, 100.0)
+  wait(2s)
+  expect_him_at_the_start(tab)
+}
+
+test "a press in between doesn't let a stray one through" {
+  tab = open_game()
+  spot = middle_of(tab, "Start work")
+  press(tab, :mouse, spot)
+  tab.click("Keep facing")
+  press(tab, :mouse, spot)
+  wait(2s)
+  expect tab.attribute("Keep facing", "aria-pressed") == "true"
+  expect_him_at_the_start(tab)
+}
+
+test "a stray press doesn't click a button either, however long it's held" {
+  tool = each(Tool.all)
+  tab = start_monday()
+  tab.click("Pause")
+  spot = middle_of(tab, "Back to work")
+  press(tab, tool, spot)
+  tab.press("p")
+  press(tab, tool, spot, length: 600ms)
+  expect tab.is_visible("Tea break")
+  press(tab, tool, spot)
+  expect not tab.is_visible("Tea break")
 }
