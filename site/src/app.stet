@@ -2,6 +2,7 @@
 import ./cards
 import ./commands
 import ./controls
+import ./double_press
 import ./game
 import ./header { Header }
 import ./panel { Panel }
@@ -17,6 +18,7 @@ view Page() {
   <main
     class="game light"
     class.playing={game.phase == :playing}
+    on.mount={double_press.stop_stray_presses()}
     on.keydown={press_key(event)}
     on.keyup={controls.release_key(event)}
   >

@@ -1,11 +1,22 @@
 // The cards that lie over the field whenever it isn't being played.
 import icons { Icon }
 import ./awards_view { Goals, clock_text }
+import ./double_press
 import ./game
 import ./header
 import ./portrait_view { Portrait }
 import ./rules/captions { farmers_remark }
 import ./rules/outcome { Outcome }
+
+fn play(click: PointerEvent) {
+  double_press.note_start(click)
+  game.play()
+}
+
+fn start_over(click: PointerEvent) {
+  double_press.note_start(click)
+  game.start_over()
+}
 
 pub view Briefing() {
   <section class="sampler" aria-label="Today's work">
@@ -16,7 +27,7 @@ pub view Briefing() {
       <p class="tip">{game.job.tip}</p>
       <Goals targets={game.job.targets} won={game.album.awards(game.day)}/>
       <div class="row">
-        <button class="primary" autofocus on.click={game.play()}>"Start work"</button>
+        <button class="primary" autofocus on.click={play(event)}>"Start work"</button>
       </div>
     </div>
   </section>
@@ -28,8 +39,8 @@ pub view Paused() {
       <h2>"Tea break"</h2>
       <Goals targets={game.job.targets} won={game.album.awards(game.day)}/>
       <div class="row">
-        <button class="primary" autofocus on.click={game.play()}>"Back to work"</button>
-        <button on.click={game.start_over()}>"Start over"</button>
+        <button class="primary" autofocus on.click={play(event)}>"Back to work"</button>
+        <button on.click={start_over(event)}>"Start over"</button>
       </div>
     </div>
   </section>
@@ -86,7 +97,7 @@ view WhatNext(is_full_flock: Bool) {
     <button
       class.primary={not is_full_flock}
       autofocus={not is_full_flock}
-      on.click={game.start_over()}
+      on.click={start_over(event)}
     >
       "Try again"
     </button>

@@ -153,6 +153,7 @@ test "he keeps facing just when Shift is down, whenever it was pressed or let go
   set_time_limit(120s)
   (interlude, is_down, by_key) = (each(Interlude.all), each(true, false), each(true, false))
   tab = start_monday()
+  wait(600ms)  // Any sooner, and Start work's next click would be half of a double click.
   if not is_down { tab.key_down("shift") }
   break_off(tab, interlude, () => if is_down { tab.key_down("shift") } else { tab.key_up("shift") })
   if by_key { hold(tab, "up", 200ms) } else { send_wolf(tab, 90.0, 150.0, 200ms) }
