@@ -28,10 +28,20 @@ pub fn start_monday() -> BrowserTab {
   tab
 }
 
-fn scale(tab: BrowserTab) -> F64 { tab.bounding_box(css("#field")).width / 960.0 }
+// Where a place is drawn, in pixels from the field's top left corner. Upright, its east is at the
+// top.
+pub fn spot_of(tab: BrowserTab, x: F64, y: F64) -> Vec {
+  box = tab.bounding_box(css("#field"))
+  if box.height > box.width {
+    vec(y, 960.0 - x) * (box.height / 960.0)
+  } else {
+    vec(x, y) * (box.width / 960.0)
+  }
+}
 
 pub fn point_at(tab: BrowserTab, x: F64, y: F64) {
-  tab.point_at(css("#field"), x * scale(tab), y * scale(tab))
+  spot = spot_of(tab, x, y)
+  tab.point_at(css("#field"), spot.x, spot.y)
 }
 
 pub fn send_wolf(tab: BrowserTab, x: F64, y: F64, time: Duration) {
@@ -48,7 +58,8 @@ pub fn hold(tab: BrowserTab, key: Str, time: Duration) {
 }
 
 pub fn color_of(tab: BrowserTab, layer: Str, x: F64, y: F64) -> TestColor {
-  tab.color_at(css(layer), x * scale(tab), y * scale(tab))
+  spot = spot_of(tab, x, y)
+  tab.color_at(css(layer), spot.x, spot.y)
 }
 
 // Only the animals and the yarn are painted solid.
