@@ -1,6 +1,7 @@
 // Several fingers on the field at once, on an upright phone.
+import random
 import test_tabs { BrowserTab, css, wait }
-import ./helpers { is_solid_at, open_on_phone, spot_of }
+import ./helpers { color_of, is_solid_at, open_on_phone, spot_of }
 import ./rules/geometry { Vec, vec }
 
 with test_tabs
@@ -45,4 +46,67 @@ test "a second finger waits its turn, and takes over when the first is lifted" {
   tab.finger_up(finger: 1)
   wait(3s)
   expect is_solid_at(tab, 60.0, 100.0) and not is_solid_at(tab, 200.0, 300.0)
+}
+
+// Each touch has a place of its own, too far off for him to reach, so a cross marks it if he's
+// sent.
+fn place_for(turn: Int) -> Vec { vec(650.0, 60.0 + 50.0 * F64(turn)) }
+
+fn has_a_cross(tab: BrowserTab, place: Vec) -> Bool {
+  color = color_of(tab, ".action", place.x, place.y)
+  color.a == 255 and color.r > 170 and color.g < 150
+}
+
+test "however fingers come and go, he's sent just where the earliest that's still down last was" {
+  set_time_limit(120s)
+
+  // A run takes seconds in Chromium, so there are a dozen seeds in place of generated inputs.
+  var rng = random.new(each(0..12))
+  tab = start_on_phone()
+
+  // The turns at which each finger that's down arrived, and last moved.
+  var down = Map<Int, (Int, Int)>(), steered_at = 0
+  for turn in 0..10 {
+    (finger, slides) = (1 + rng.below(3), rng.below(2) == 0)
+    match down.get(finger) {
+      none => {
+        put_down(tab, finger, place_for(turn))
+        down[finger] = (turn, turn)
+      }
+      some((arrived, _)) if slides => {
+        slide(tab, finger, place_for(turn))
+        down[finger] = (arrived, turn)
+      }
+      some(_) => {
+        tab.finger_up(finger: finger)
+        _ = down.swap_remove(finger)
+      }
+    }
+
+    if down.values().min() is some((_, moved)) { steered_at = moved }
+    wait(200ms)
+    expect has_a_cross(tab, place_for(steered_at))
+  }
+}
+
+test "a finger that's lifted off the field's edge, or interrupted, doesn't keep the next one waiting" {
+  is_interrupted = each(false, true)
+  tab = start_on_phone()
+  for finger in 1..=2 { put_down(tab, finger, place_for(finger)) }
+  if is_interrupted {
+    tab.cancel_touch()
+  } else {
+    // This replaces the canvases that the fingers came down on.
+    tab.resize(390, 660)
+    for finger in reverse 1..=2 {
+      slide(tab, finger, vec(-100.0, 300.0))
+      tab.finger_up(finger: finger)
+    }
+  }
+
+  wait(1s)
+  expect is_solid_at(tab, 90.0, 300.0) == is_interrupted
+  put_down(tab, 3, place_for(3))
+  wait(200ms)
+  expect has_a_cross(tab, place_for(3))
 }
