@@ -24,6 +24,8 @@ It's written in Stet, whose pages are experimental. It has been tried only in Ch
 
 WASD and 1 to 4 go by where those keys are on a QWERTY keyboard, and the rest go by their letters. Where a layout puts a letter on a key that steers, that key only steers, which leaves the button. Colemak does so with R, AZERTY with Q, and Dvorak with E. Every key works with Shift held. The clock waits for his first step, bite or bleat, and choosing, Unpick and Darn don't start it.
 
+**The first finger on the field steers** until it's lifted, and others on the field don't move him meanwhile. If another is still down then, the earliest takes over. With none left he carries on to the last place, unless the browser interrupted the touch, which stops him. A second finger can work Bite thread, Unpick, Darn, Bleat and the gauges.
+
 **A double click on a card's button counts once.** When a click or tap on one starts or resumes play, another press within half a second and 30 px of it does nothing, whatever is then under it, even if it's held or dragged. Every other press, and every key, acts at once.
 
 The suit has four sides of 50 stitches, and a side shows wolf once it's down to 25. The ground is pale where a sheep would see wool, and dark where it would see wolf. Sheep see him from anywhere in that circle, over walls and rails and past other sheep, and they walk through brambles unharmed. A frightened one heads away from him, but a wall can turn that into a slide along it, so a cornered sheep may slip past him and come a few units nearer. A thorn catches even a side that has no wool left, and then pulls out the rump, the flanks and last the hood.

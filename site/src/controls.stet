@@ -6,10 +6,14 @@ import ./stage
 // He stops this near to where he was sent, so that he doesn't overshoot and spin round.
 const near_enough = 12.0
 
+data Pointer { id: Int, place: Vec }
+
 var held_keys = Set<Text>()
 pub var destination: Vec? = none
-var dragging_pointer: Int? = none
 var is_facing_locked = false
+
+// Those that are down on the field, earliest first. Only the first steers.
+var pointers = List<Pointer>()
 
 // Shift may have gone down while nobody was listening, so each event that steers is asked about it.
 var is_shift_down = false
@@ -49,31 +53,39 @@ pub fn release_key(event: KeyEvent) {
 pub fn toggle_facing_lock() { @is_facing_locked = not @is_facing_locked }
 
 pub fn press_pointer(event: PointerEvent, place: Vec) {
-  @dragging_pointer = event.id
+  // A mouse keeps its id, and its last release may have gone to a menu.
+  release_pointer(event.id)
+  @pointers.push(Pointer { id: event.id, place })
   move_pointer(event, place)
 }
 
+fn is_steering(id: Int) -> Bool { @pointers.first()?.id == id }
+
 pub fn move_pointer(event: PointerEvent, place: Vec) {
-  if @dragging_pointer != event.id { return }
+  turn = @pointers.find_where(pointer => pointer.id == event.id) else return
+  @pointers[turn].place = place
+  if not is_steering(event.id) { return }
   @destination = place
   @is_shift_down = event.shift
 }
 
-// He carries on to the last place that was pointed at, so a tap is enough to send him there.
+// With no other to take over, he carries on to the last place, so a tap is enough to send him there.
 pub fn release_pointer(id: Int) {
-  if @dragging_pointer == id { @dragging_pointer = none }
+  if is_steering(id) and @pointers.get(1) is some(next) { @destination = next.place }
+  @pointers.retain(pointer => pointer.id != id)
 }
 
-pub fn forget_pointer() {
-  @dragging_pointer = none
-  @destination = none
+pub fn cancel_pointer(id: Int) {
+  if is_steering(id) { @destination = none }
+  release_pointer(id)
 }
 
 // A key that's let go in a dialog or another window is never reported.
 pub fn let_go() {
   @held_keys = Set<Text>()
   @is_shift_down = false
-  forget_pointer()
+  @pointers.clear()
+  @destination = none
 }
 
 pub fn reset() {

@@ -65,7 +65,7 @@ pub view Stage() {
     on.pointerdown={if event.button == 0 { controls.press_pointer(event, place_of(event)) }}
     on.pointermove={controls.move_pointer(event, place_of(event))}
     on.pointerup={controls.release_pointer(event.id)}
-    on.pointercancel={controls.forget_pointer()}
+    on.pointercancel={controls.cancel_pointer(event.id)}
   >
     if @is_measured { <Canvases key={@version}/> }
   </div>
