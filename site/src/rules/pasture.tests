@@ -501,3 +501,18 @@ test "a shove leaves a sheep's whole body on its own side of a sound fence" (bre
     pasture.tick(Steering { heading: east })
   }
 }
+
+// One of these walks leaves the thread a hair's breadth short of pulling out another stitch.
+test "once he has all but stopped, a bite costs nothing, however taut the thread is" {
+  for hundredths in 0..800 {
+    var wool = Wool()
+    wool.snag(:rump, start.place - east * F64(hundredths) / 100.0)
+    var pasture = Pasture(open_field, start, wool, [sheep_at(850.0, 520.0)])
+    pasture.walk(east, 0.2)
+    pasture.walk(Vec.zero(), 0.3)
+    suit = pasture.wool.suit
+    pasture.start_biting()
+    pasture.walk(Vec.zero(), 1.0)
+    expect pasture.wool.thread is none and pasture.wool.suit == suit
+  }
+}
