@@ -30,6 +30,8 @@ WASD and 1 to 4 go by where those keys are on a QWERTY keyboard, and the rest go
 
 The suit has four sides of 50 stitches, and a side shows wolf once it's down to 25. The ground is pale where a sheep would see wool, and dark where it would see wolf. Sheep see him from anywhere in that circle, over walls and rails and past other sheep, and they walk through brambles unharmed. A frightened one heads away from him, but a wall can turn that into a slide along it, so a cornered sheep may slip past him and come a few units nearer. A thorn catches even a side that has no wool left, and then pulls out the rump, the flanks and last the hood.
 
+**Once a wall or anything else has brought him to a halt, one bite frees him and costs nothing.** He stays free until he's steered a way that he can go, even if a key or a finger is still pressing him against the wall. A slide along it at under a sixteenth of his pace counts as a halt. If he bites on his way to a place, he carries on afterward, and every step among thorns catches him.
+
 **One side is chosen,** and each try begins with the rump. It can be changed only during play, and that doesn't change a running thread.
 
 **Unpick** starts a thread from the chosen side, at his middle, and from then on it's like any other. He can't unpick while a thread runs, while he bites, or when that side has no stitches.
@@ -62,6 +64,7 @@ The field is 960 by 600 units, and a tick is a sixtieth of a second. The proofs 
 - Proved: apart from darning, no stitch goes back on the suit during a day, no yarn on the ground is moved or picked up, and snapped yarn stays snapped.
 - Proved: only Unpick or a thorn starts a thread, and the suit loses nothing without a thread or a thorn. Unpick starts it from the chosen side at his middle, just when it's available, and choosing a side leaves the wool as it is. A bite takes 40 ticks, and leaves no thread running.
 - Proved: however gently he's steered, a step among thorns leaves a thread running, unless he's biting or has no suit left. On each step a thorn takes only the side that's then turned to it, unless that side is bare. So one hedge can cost him some hood on the way in and some rump on the way out.
+- Proved: once he's taken to have halted, he stays where he is and loses no stitch for the rest of a bite. After any bite among thorns he stays put and free, for as long as he's steered nowhere that he can go. Telling that he has halted, and which ways he can go, is only tested, by generated errands from the spots where thorns meet a wall or a rail. So is his carrying on after a bite.
 - Only tested: finding which thorn touches him and where, how many stitches a bramble or a running thread costs, and where the yarn falls. So is the fence: how long it holds a sheep, and that a snapped stretch lets one through. No sheep's middle gets over yarn that hasn't snapped, even if he shoves it. That's checked on every step, and tested by generated play and on generated tangles.
 
 **Darning never makes wool, and the number of kept stitches never rises.**

@@ -28,6 +28,9 @@ const bramble_drag = 0.62
 const darning_drag = 0.5
 const ticks_to_darn = 6
 
+// He's getting nowhere if a stride takes him less far than this.
+const least_headway = 1.0 / 16.0
+
 // However hard a sheep is shoved, it moves no further than this in a tick.
 const longest_step = 3.5
 
@@ -49,6 +52,7 @@ pub type Pasture {
   pub readonly chosen: Side = :rump,  // The side that he unpicks or darns.
   pub readonly last_bleat: Bleat? = none,
   ticks_darning: Int? = none,  // Since darning was turned on, or none while it's off.
+  is_resting: Bool = false,    // He has stopped to bite, and has been steered nowhere since.
   barriers: List<Capsule>,
 }
   // The gate never starts to shut, or stays shut, with a sheep outside it.
@@ -112,14 +116,26 @@ pub fn Pasture.is_biting(self) -> Bool { @biting_ticks_left > 0 }
 pub fn Pasture.can_bite(self) -> Bool { @wool.thread is not none and not @is_biting() }
 
 pub fn Pasture.start_biting(edit self) {
-  claim identical(self, Pasture { ..old self, biting_ticks_left: @biting_ticks_left })
+  claim identical(self, Pasture {
+    ..old self,
+    biting_ticks_left: @biting_ticks_left,
+    is_resting: @is_resting,
+  })
+
   claim if old @wool.thread is not none and old @biting_ticks_left <= 0 {
     @biting_ticks_left == 40
   } else {
-    @biting_ticks_left == old @biting_ticks_left
+    identical(self, old self)
   }
 
-  if @can_bite() { @biting_ticks_left = ticks_to_bite }
+  if not @can_bite() { return }
+  @biting_ticks_left = ticks_to_bite
+  @is_resting = not @gets_anywhere(@wolf.velocity * tick_seconds)
+}
+
+fn Pasture.gets_anywhere(self, stride: Vec) -> Bool {
+  place = @wolf.pose.place
+  distance(place, clear_of(@barriers, place + stride, wolf_radius)) >= least_headway
 }
 
 pub fn Pasture.choose(edit self, side: Side) {
@@ -301,10 +317,29 @@ pub fn Pasture.tick(edit self, steering: Steering) {
     @biting_ticks_left == old @biting_ticks_left - 1 and (@is_biting() or @wool.thread is none)
   }
 
+  // A wolf who has halted to bite loses nothing by it. Among thorns he then stays where he is, and
+  // free, until he's steered a way that he can go.
+  spec is_among_thorns = (old @field).thorn_touching(old @wolf.pose.place, wolf_radius) is not none
+  claim if old @is_resting and old @is_biting() {
+    @is_resting
+      and identical(@wolf.pose.place, old @wolf.pose.place)
+      and @wool.suit == old @wool.suit
+  }
+
+  claim if not old @is_over() and old @biting_ticks_left == 1 { @is_resting }
+  claim if old @is_resting
+      and is_among_thorns
+      and not (old self).gets_anywhere(limited(steering.heading, 1.0)) {
+    @is_resting
+      and identical(@wolf.pose.place, old @wolf.pose.place)
+      and (old @wool.thread is not none or @wool.thread is none)
+      and every side: Side { @wool.suit.kept(side) == (old @wool.suit).kept(side) }
+  }
+
   // However gently he's steered, he gets nowhere among thorns without being caught.
   spec is_walking = not old @is_over() and not old @is_biting() and steering.heading != Vec.zero()
   claim if is_walking
-      and @field.thorn_touching(old @wolf.pose.place, wolf_radius) is not none
+      and is_among_thorns
       and distance(old @wolf.pose.place, @wolf.pose.place) > 0.0 {
     @wool.thread is not none or @wool.suit.total() == 0
   }
@@ -329,7 +364,10 @@ pub fn Pasture.tick(edit self, steering: Steering) {
   @move_wolf(if @is_biting() { Steering {} } else { steering })
   if @is_biting() {
     @biting_ticks_left -= 1
-    if not @is_biting() { @wool.bite_thread() }
+    if not @is_biting() {
+      @wool.bite_thread()
+      @is_resting = true
+    }
   }
 
   spec scene = @scene()
@@ -358,6 +396,18 @@ fn Pasture.move_wolf(edit self, steering: Steering) {
   @wolf.steer(steering)
   before = @wolf.pose.place
   thorn = @field.thorn_touching(before, wolf_radius)
+
+  // Steered against a barrier, he never quite stops sliding along it. That would pull on the thread
+  // as he bites, and afterward a thorn would take it for a step, so he keeps quite still.
+  if @is_resting and not @is_biting() {
+    @is_resting = not @gets_anywhere(limited(steering.heading, 1.0))
+  }
+
+  if @is_resting and (@is_biting() or thorn is not none) {
+    @wolf.velocity = Vec.zero()
+    return
+  }
+
   thorn_drag = if thorn is none { 1.0 } else { bramble_drag }
   drag = if @is_darning() { thorn_drag * darning_drag } else { thorn_drag }
   @wolf.pose.place = clear_of(@barriers, before + @wolf.velocity * drag * tick_seconds, wolf_radius)

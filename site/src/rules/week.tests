@@ -366,24 +366,34 @@ fn Errand.pursue(self, edit pasture: Pasture, ticks: Int) {
   }
 }
 
+// He bites after the first second in which he has hardly moved, if there is one.
+fn expect_a_free_bite(errand: Errand) {
+  var pasture = errand.begin()
+  for _ in 0..6 {
+    from = pasture.wolf.pose.place
+    errand.pursue(edit pasture, 60)
+    if distance(from, pasture.wolf.pose.place) > 1.0 { continue }
+
+    suit = pasture.wool.suit
+    pasture.start_biting()
+    errand.pursue(edit pasture, 180)
+    expect pasture.wool.thread is none and pasture.wool.suit == suit
+    return
+  }
+}
+
 test "whatever has brought him to a halt, one bite frees him for good and costs nothing" (
   errands: [Errand; 10],
 ) {
   set_time_limit(120s)
-  for errand in errands {
-    var pasture = errand.begin()
-    for _ in 0..6 {
-      from = pasture.wolf.pose.place
-      errand.pursue(edit pasture, 60)
-      if distance(from, pasture.wolf.pose.place) > 1.0 { continue }
+  for errand in errands { expect_a_free_bite(errand) }
+}
 
-      halted = copy pasture
-      pasture.start_biting()
-      errand.pursue(edit pasture, 180)
-      expect pasture.wool.thread is none and pasture.wool.suit == halted.wool.suit
-      break
-    }
-  }
+// Two rails push at him here, and he'd slip round a little if he only eased off.
+test "a bite costs nothing when he's wedged at the corner of Sunday's pen" {
+  errand = Errand { spot: 35, degrees: 345, reach: 150, by_keys: false, is_sidling: false }
+  expect errand.start() == (Day.sunday, vec(590.0, 443.0))
+  expect_a_free_bite(errand)
 }
 
 test "if he bites on his way, he carries on as any wolf would from there, and is caught as he goes" (
