@@ -69,7 +69,7 @@ pub fn move_pointer(event: PointerEvent, place: Vec) {
   @is_shift_down = event.shift
 }
 
-// With no other to take over, he carries on to the last place, so a tap is enough to send him there.
+// If none takes over, he carries on to the last place, so a tap is enough to send him there.
 pub fn release_pointer(id: Int) {
   if is_steering(id) and @pointers.get(1) is some(next) { @destination = next.place }
   @pointers.retain(pointer => pointer.id != id)
