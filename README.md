@@ -46,6 +46,8 @@ The suit has four sides of 50 stitches, and a side shows wolf once it's down to 
 
 A day ends when the whole flock has been in the pen for a second and a half, when you count heads, or after three minutes. A full pen wins a button, and there's one more for keeping enough stitches and one for being quick. They can be won on different tries. The album keeps the latest portrait of those with the most sheep, darns and all, so a ragged full pen replaces a tidy one. The suit is knitted up again for each try, though on two days some of it comes undone on the way to work.
 
+On screens from 568 by 320 or 320 by 568 upward, every card opens with its heading readable, and scrolling reaches the rest of it. The days, Sound, Album and How to play stay in reach above it.
+
 ## The rules that it keeps
 
 The field is 960 by 600 units, and a tick is a sixtieth of a second. The proofs have three limits in common:

@@ -26,7 +26,13 @@ view Page() {
     <div class="stage">
       <Stage/>
       if game.phase != :playing {
-        <div class="veil" key={game.day.name}>
+        // Each card opens at its top, though its last row takes the focus.
+        <div
+          id="veil"
+          class="veil"
+          key={(game.day, game.phase)}
+          on.mount={Window.scroll("veil", 0, 0)}
+        >
           match game.phase {
             :briefing => <cards.Briefing/>
             :counted => <cards.HeadCount outcome={game.pasture.outcome()}/>

@@ -1,22 +1,39 @@
 /* On a small screen the field gets all the room, and the header and the cards lie over it. */
 
 @media (max-width: 66rem), (max-height: 38rem) {
+  /* The veil begins where the header ends, so what's in the header shrinks, and never wraps. */
+  .game { --header-height: 3.5rem }
+
   .game > header {
     position: fixed;
     inset: 0 0 auto;
     z-index: 2;
-    flex-wrap: wrap;
     gap: 0.1rem 0.5rem;
-    padding: 0.3rem 0.6rem;
+    height: var(--header-height);
+    padding: 0 0.6rem;
     background: var(--navy);
   }
+
+  h1 {
+    flex: 1 0 6.5rem;
+    font-size: clamp(0.85rem, 2.3vw, 1.9rem);
+    line-height: 1.05;
+    white-space: normal;
+  }
+
+  .week { flex: 0 1 27rem; gap: 0; min-width: 0 }
+
+  .week button { flex: 1; min-width: 0; padding-inline: 0 }
+
+  .week .awards { font-size: min(0.6rem, 1.3vmax) }
 
   .game.playing > header, .buttons :is(kbd, svg), .gauges b::before { display: none }
 
   .veil {
     position: fixed;
+    top: var(--header-height);
     z-index: 1;
-    padding-top: 3.6rem;
+    padding-block: 0.25rem;
     border-radius: 0;
     background: rgb(24 36 44 / 0.7);
   }
@@ -79,17 +96,17 @@
 }
 
 @media (max-width: 66rem) and (orientation: portrait) {
-  .game { grid-template-columns: calc(100vw - 1rem) }
+  .game { --header-height: 6.3rem; grid-template-columns: calc(100vw - 1rem) }
 
-  .week { order: 1; gap: 0; width: 100% }
+  .game > header { display: grid; grid-template-columns: 1fr auto; align-content: center }
 
-  .week button { flex: 1; padding-inline: 0 }
+  h1 { font-size: clamp(1.2rem, 2.3vw, 1.9rem) }
+
+  .week { order: 1; grid-column: 1 / -1 }
 
   .stage { width: min(100%, (100dvh - 15.6rem) / 1.6); margin: auto }
 
   .canvases { aspect-ratio: 600 / 960 }
-
-  .veil { padding-top: 6.2rem }
 
   .sampler:not(.brief) { grid-template-columns: 1fr; gap: 0.3rem }
 
