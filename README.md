@@ -7,6 +7,7 @@ It's written in Stet, whose pages are experimental. It has been tried only in Ch
     stet run --watch    # serves it at http://127.0.0.1:8080, and needs Node 22.15 or later
     stet prove          # proves the claims
     stet test           # runs the tests, of which the page's need Chromium
+    stet test --scripts # also restarts Chromium's graphics, and needs Python 3.10 or later
     stet release        # writes the site to site/dist
 
 ## Playing
@@ -46,7 +47,7 @@ The suit has four sides of 50 stitches, and a side shows wolf once it's down to 
 
 A day ends when the whole flock has been in the pen for a second and a half, when you count heads, or after three minutes. A full pen wins a button, and there's one more for keeping enough stitches and one for being quick. They can be won on different tries. The album keeps the latest portrait of those with the most sheep, darns and all, so a ragged full pen replaces a tidy one. The suit is knitted up again for each try, though on two days some of it comes undone on the way to work.
 
-On screens from 568 by 320 or 320 by 568 upward, every card opens with its heading readable, and scrolling reaches the rest of it. The days, Sound, Album and How to play stay in reach above it.
+On screens from 568 by 320 or 320 by 568 upward, every card opens with its heading readable, and scrolling reaches the rest of it. The days, Sound, Album and How to play stay in reach above it. If the browser restarts its graphics, the field, the animals and any portrait come back by themselves, and the day is unchanged.
 
 ## The rules that it keeps
 

@@ -8,8 +8,14 @@ const sharpness = 2
 
 fn paint(canvas: HTMLCanvasElement, outcome: Outcome) {
   brush = canvas.get_context("2d") else return
-  brush.scale(sharpness, sharpness)
+  brush.set_transform(sharpness, 0, 0, sharpness, 0, 0)
   paint_portrait(brush, outcome)
+}
+
+// When the browser restarts its graphics, it restores the canvas blank.
+fn keep_painted(canvas: HTMLCanvasElement, outcome: Outcome) {
+  canvas.on_contextrestored(_ => paint(canvas, outcome))
+  paint(canvas, outcome)
 }
 
 // Saves the portrait that's on the card over the field.
@@ -30,7 +36,7 @@ pub view Portrait(outcome: Outcome, ...canvas) {
     height={portrait_height * sharpness}
     role="img"
     aria-label="Portrait: {portrait_title(outcome.suit)}"
-    on.mount={paint(element, outcome)}
+    on.mount={keep_painted(element, outcome)}
     ...
   ></canvas>
 }

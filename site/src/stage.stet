@@ -25,6 +25,7 @@ fn watch_size(element: HTMLElement) {
 
 fn brush_for(canvas: HTMLCanvasElement) -> Brush? {
   brush = try canvas.get_context("2d")
+  brush.reset_transform()
   brush.translate(F64(canvas.width) / 2.0, F64(canvas.height) / 2.0)
   brush.rotate(@lens.turn())
   brush.scale(@lens.pixels_per_unit, @lens.pixels_per_unit)
@@ -32,19 +33,29 @@ fn brush_for(canvas: HTMLCanvasElement) -> Brush? {
   brush
 }
 
-fn paint_once(canvas: HTMLCanvasElement) {
+fn paint_ground(canvas: HTMLCanvasElement) {
   if brush_for(canvas) is some(brush) { paint_scenery(brush, game.pasture.field) }
 }
 
-fn keep_painted(canvas: HTMLCanvasElement) {
+fn paint_moment(canvas: HTMLCanvasElement) {
   brush = brush_for(canvas) else return
+  paint_action(brush, game.pasture, @lens.turn())
+  if controls.destination is some(place) {
+    paint_destination(brush, place, game.pasture.wolf.pose.place)
+  }
+}
+
+// When the browser restarts its graphics, it restores each canvas blank and with its brush reset.
+fn keep_ground_painted(canvas: HTMLCanvasElement) {
+  canvas.on_contextrestored(_ => paint_ground(canvas))
+  paint_ground(canvas)
+}
+
+fn keep_action_painted(canvas: HTMLCanvasElement) {
+  canvas.on_contextrestored(_ => paint_moment(canvas))
   loop {
     painted = @moment
-    paint_action(brush, game.pasture, @lens.turn())
-    if controls.destination is some(place) {
-      paint_destination(brush, place, game.pasture.wolf.pose.place)
-    }
-
+    paint_moment(canvas)
     await until @moment != painted
   }
 }
@@ -79,7 +90,7 @@ view Canvases() {
     width={@size.x}
     height={@size.y}
     aria-hidden="true"
-    on.mount={paint_once(element)}
+    on.mount={keep_ground_painted(element)}
   ></canvas>
   <canvas
     class="action"
@@ -87,6 +98,6 @@ view Canvases() {
     height={@size.y}
     role="img"
     aria-label="The field"
-    on.mount={await keep_painted(element)}
+    on.mount={await keep_action_painted(element)}
   ></canvas>
 }
