@@ -67,7 +67,6 @@ The field is 960 by 600 units, and a tick is a sixtieth of a second. The proofs 
 - Proved: apart from darning, no stitch goes back on the suit during a day, no yarn on the ground is moved or picked up, and snapped yarn stays snapped.
 - Proved: only Unpick or a thorn starts a thread, and the suit loses nothing without a thread or a thorn. Unpick starts it from the chosen side at his middle, just when it's available, and choosing a side leaves the wool as it is. A bite takes 40 ticks, and leaves no thread running.
 - Proved: however gently he's steered, a step among thorns leaves a thread running, unless he's biting or has no suit left. On each step a thorn takes only the side that's then turned to it, unless that side is bare. So one hedge can cost him some hood on the way in and some rump on the way out.
-- Proved: once he's taken to have halted, he stays where he is and loses no stitch for the rest of a bite. After any bite among thorns he stays put and free, for as long as he's steered nowhere that he can go. Telling that he has halted, and which ways he can go, is only tested, by generated errands from the spots where thorns meet a wall or a rail. So is his carrying on after a bite.
 - Only tested: finding which thorn touches him and where, how many stitches a bramble or a running thread costs, and where the yarn falls. So is the fence: how long it holds a sheep, and that a snapped stretch lets one through. No sheep's middle gets over yarn that hasn't snapped, even if he shoves it. That's checked on every step, and tested by generated play and on generated tangles.
 
 **Darning never makes wool, and the number of kept stitches never rises.**
@@ -85,6 +84,16 @@ The field is 960 by 600 units, and a tick is a sixtieth of a second. The proofs 
 - Proved: the head count, during the day and at its end, is the number of sheep whose middles are within the pen's four sides at that moment. A tick never moves the pen or changes the flock's size. The gate shuts when the whole flock has been inside for 90 ticks running, which is a second and a half, and a day ends by itself just then or after three minutes.
 - Only tested: that the gate is the only way in or out. On all seven fields, sheep of each breed are driven and shoved at the rails from both sides, and there's generated play as well.
 
+**A wolf who's standing still loses no stitches by biting.**
+- Proved: if he's taken to have halted as a bite begins, he stays where he is and loses no stitch until it ends. After any bite among thorns he stays put, and no thorn catches him, for as long as he's steered no way that he can go.
+- Only tested: telling that he has halted and which ways he can go, and that he carries on after a bite when he can. The tests send him on generated errands, from spots on all seven fields where thorns meet a wall or a rail.
+
+**He goes only where the player has steered him.**
+- Only tested: a stray press after each of the cards' buttons, on both sides of its limits, and three fingers that come and go at random.
+
+**The field can be seen while he works, and the head count can be read when he has finished.**
+- Only tested: each kind of card on 14 sizes of screen, and every canvas after a real crash of Chromium's GPU process.
+
 It's also proved that no button is won with a sheep left out, that recording a day never takes away a button, and that it replaces the portrait unless the old one has more sheep. Comparing a day with its time target is only tested.
 
 A few things are checked as it runs, and not proved, such as that a day's result has at most 20 sheep, and that no side has more darns than stitches. A saved album that breaks either rule is set aside.
@@ -95,6 +104,7 @@ Page tests play the game by keys, mouse and touch, and read back its figures and
 
 - site/src/rules/ has the game, with no vars or views. Start with sight.stet, wool.stet and pasture.stet. The seven fields are in jobs.stet.
 - site/src/art/ paints the field and the portrait.
-- site/src/ has the page: game.stet runs the day, controls.stet and commands.stet take the input, and app.stet puts the views together.
+- site/src/ has the page: game.stet runs the day, controls.stet and commands.stet take the input, double_press.stet stops a stray press, and app.stet puts the views together.
+- test/ has the script that restarts the browser's graphics.
 
 The page uses Stet's look, icons, dialog, tooltips and shortcuts. It leaves out toasts, since the advice under the field has to stay for as long as it's true, and extra/data_table, since the album is a wall of pictures and there's no table. The cards over the field aren't dialogs, because those are modal, and the days above have to stay in reach. The days aren't tabs, because the arrow keys would then change the day and throw away the one that's being played. For the same reason the gauges are buttons, and not tabs or radio buttons.

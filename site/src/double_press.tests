@@ -109,7 +109,7 @@ fn press_again(tab: BrowserTab, tool: Tool, spot: Vec, echo: Echo) {
   wait(1600ms - echo.delay - echo.length)
 }
 
-// Between them, these screens put the field, the gauges and the panel's buttons under the cards.
+// On the phones, some of the cards' buttons lie over the panel, and not the field.
 test "whatever is under it, a press does nothing within half a second and 30 px, and else acts" {
   set_time_limit(120s)
   (across, down, tool) =
