@@ -1,6 +1,6 @@
 import test_tabs { css, wait }
 import ./helpers {
-  color_of, hold, is_solid_at, open_game, point_at, send_wolf, snag_on_monday, start_monday,
+  color_of, hold, is_solid_at, open_game, point_at, send_wolf, snag_on_monday, start_day,
 }
 
 with test_tabs
@@ -24,7 +24,7 @@ test "he trots while a key is held, but not before work has started" {
 }
 
 test "a click sends him to a place, and moving the pointer afterward doesn't" {
-  tab = start_monday()
+  tab = start_day(:monday)
   send_wolf(tab, 100.0, 100.0, 200ms)
   point_at(tab, 600.0, 300.0)
   wait(3s)
@@ -32,8 +32,7 @@ test "a click sends him to a place, and moving the pointer afterward doesn't" {
 }
 
 test "he follows a drag, and stops if the touch is interrupted" {
-  tab = start_monday()
-  wait(200ms)
+  tab = start_day(:monday)
   tab.finger_down(css("#field"), 100.0, 500.0)
   tab.finger_move(css("#field"), 100.0, 40.0)
   wait(1s)
@@ -43,7 +42,7 @@ test "he follows a drag, and stops if the touch is interrupted" {
 }
 
 test "the ground is dark on the side that shows wolf, and the dark turns with him" {
-  tab = start_monday()
+  tab = start_day(:monday)
 
   snag_on_monday(tab)
   tab.press("space")
@@ -80,7 +79,7 @@ test "the page survives being clicked about at random" {
 }
 
 test "a bare left flank darkens the ground to his left, and not to his right" {
-  tab = start_monday()
+  tab = start_day(:monday)
   snag_on_monday(tab)
   send_wolf(tab, 660.0, 545.0, 4s)
   expect color_of(tab, ".action", 650.0, 400.0).r < 120

@@ -1,23 +1,15 @@
 // Biting in Tuesday's hedge, at its ends and on the way through.
 import test_tabs { BrowserTab, css, wait }
-import ./helpers { is_solid_at, open_game, send_wolf, text_of }
+import ./helpers { is_solid_at, send_wolf, start_day, text_of }
 
 with test_tabs
-
-fn start_tuesday() -> BrowserTab {
-  tab = open_game()
-  tab.click("Tuesday, 0 of 3 buttons")
-  tab.click("Start work")
-  wait(600ms)
-  tab
-}
 
 fn is_snagged(tab: BrowserTab) -> Bool { tab.has_text(css(".advice"), "Snagged!") }
 
 test "where the hedge meets the wall, one bite frees him for nothing, until he walks out" {
   set_time_limit(120s)
   (x, y, time) = each((440.0, 8.0, 5s), (480.0, 595.0, 9s))
-  tab = start_tuesday()
+  tab = start_day(:tuesday)
   send_wolf(tab, x, y, time)
   expect is_snagged(tab)
   kept = text_of(tab, ".kept-count")
@@ -30,7 +22,7 @@ test "where the hedge meets the wall, one bite frees him for nothing, until he w
 }
 
 test "if he bites on his way through the hedge, he carries on and is caught again" {
-  tab = start_tuesday()
+  tab = start_day(:tuesday)
   send_wolf(tab, 600.0, 200.0, 2800ms)
   expect is_snagged(tab)
   tab.press("space")

@@ -1,6 +1,6 @@
 // Bleating, by keys, mouse and touch.
 import test_tabs { css, wait }
-import ./helpers { Twins, is_solid_at, open_game, start_monday, text_of }
+import ./helpers { Twins, is_solid_at, open_game, start_day, text_of }
 
 with test_tabs
 
@@ -14,8 +14,7 @@ test "a bleat starts the clock, and the one ewe who hears it on Saturday comes" 
 }
 
 test "he waits ten seconds between bleats, however long the pause, unless he starts over" {
-  tab = start_monday()
-  wait(200ms)
+  tab = start_day(:monday)
   tab.click("Bleat")
   wait(1s)
   tab.press("p")
@@ -44,7 +43,7 @@ test "he can't bleat before work or during a pause" {
 }
 
 test "Shift and B bleats while he darns, and costs no stitches" {
-  tab = Twins(:thursday).tab
+  tab = start_day(:thursday)
   tab.click("Darn")
   tab.press("shift+b")
   wait(1s)
@@ -53,7 +52,7 @@ test "Shift and B bleats while he darns, and costs no stitches" {
 }
 
 test "B does nothing while he bites, and works as soon as he has finished" {
-  tab = Twins(:thursday).tab
+  tab = start_day(:thursday)
   for key in ["1", "q", "space", "b"] { tab.press(key) }
   wait(600ms)
   expect tab.is_disabled("Bleat")
@@ -64,7 +63,7 @@ test "B does nothing while he bites, and works as soon as he has finished" {
 }
 
 test "a second finger can bleat while the first is still steering" {
-  tab = start_monday()
+  tab = start_day(:monday)
   tab.finger_down(css("#field"), 300.0, 150.0)
   tab.finger_down("Bleat", 20.0, 10.0, finger: 2)
   tab.finger_up(finger: 2)

@@ -1,6 +1,6 @@
 // How the cards and the header share the screen.
 import test_tabs { BoundingBox, BrowserTab, css, wait }
-import ./helpers { open_game, open_on_phone, text_of }
+import ./helpers { open_game, open_on_phone, start_day, stray_press_wait, text_of }
 
 with test_tabs
 
@@ -27,7 +27,7 @@ test "on a sideways phone, the field's name and the head count can be read as th
   tab = open_on_phone(across, down)
   expect text_of(tab, ".sampler h2") == "Home Meadow" and is_readable(tab, heading)
   tab.tap("Start work")
-  wait(600ms)
+  wait(stray_press_wait)
   tab.tap("Count heads")
   expect tab.texts(heading) == ["Monday's head count, after 0:00", "0 of 6 in the pen"]
   expect is_readable(tab, heading)
@@ -36,10 +36,7 @@ test "on a sideways phone, the field's name and the head count can be read as th
 }
 
 test "so can Sunday's longer head count" {
-  tab = open_on_phone(844, 340)
-  tab.tap("Sunday, 0 of 3 buttons")
-  tab.tap("Start work")
-  wait(600ms)
+  tab = start_day(:sunday, phone: (844, 340))
   tab.tap("Count heads")
   expect tab.texts(heading) == ["Sunday's head count, after 0:00", "0 of 16 in the pen"]
   expect is_readable(tab, heading)

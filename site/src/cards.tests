@@ -1,5 +1,5 @@
 import test_tabs { BrowserTab, css, role, wait }
-import ./helpers { hold, send_wolf, snag_on_monday, start_monday, text_of, win_monday }
+import ./helpers { hold, send_wolf, snag_on_monday, start_day, text_of, win_monday }
 
 with test_tabs
 
@@ -10,7 +10,7 @@ fn is_pale_at(tab: BrowserTab, x: F64, y: F64) -> Bool {
 }
 
 test "a full pen ends the day with a head count and a portrait, and leads on to the next" {
-  tab = start_monday()
+  tab = start_day(:monday)
   win_monday(tab)
   expect text_of(tab, ".sampler h2") == "6 of 6 in the pen"
   expect tab.texts(css(".heads span")) == ["1", "2", "3", "4", "5", "6"]
@@ -27,7 +27,7 @@ test "a full pen ends the day with a head count and a portrait, and leads on to 
 }
 
 test "counting heads early shows who's missing, and what remains of the suit" {
-  tab = start_monday()
+  tab = start_day(:monday)
   snag_on_monday(tab)
   send_wolf(tab, 600.0, 545.0, 3s)
   [on_suit, on_ground, _] = tab.texts(css(".ledger b")) else panic("the sum has another form")
@@ -50,7 +50,7 @@ test "counting heads early shows who's missing, and what remains of the suit" {
 test "the head count is of the sheep in the pen when it's taken, and not of those that have been" {
   set_time_limit(120s)
   goes_back_out = each(false, true)
-  tab = start_monday()
+  tab = start_day(:monday)
   send_wolf(tab, 330.0, 380.0, 3s)
   send_wolf(tab, 520.0, 315.0, 2s)
   send_wolf(tab, 680.0, 300.0, 2s)
@@ -70,7 +70,7 @@ test "the head count is of the sheep in the pen when it's taken, and not of thos
 
 test "the sun sets after three minutes, with half a minute's warning" {
   set_time_limit(120s)
-  tab = start_monday()
+  tab = start_day(:monday)
   hold(tab, "up", 600ms)
   wait(160s)
   expect tab.is_visible("Sunset in") and text_of(tab, ".time") == "0:20"
@@ -80,7 +80,7 @@ test "the sun sets after three minutes, with half a minute's warning" {
 }
 
 test "Space that's still held from a bite doesn't dismiss the head count" {
-  tab = start_monday()
+  tab = start_day(:monday)
   snag_on_monday(tab)
   tab.key_down("space")
   tab.click("Count heads")
@@ -97,7 +97,7 @@ test "a card waits for a fresh press, whatever key was held when it appeared" {
     ("Pause", "Tea break"),
     ("Friday, 0 of 3 buttons", "The Rams' Walk"),
   )
-  tab = start_monday()
+  tab = start_day(:monday)
   tab.key_down(key)
   if key == "p" { tab.click("Back to work") }
   tab.click(button)

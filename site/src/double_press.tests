@@ -1,8 +1,6 @@
 // Presses that come just after a card's button has started play. Spots are in the screen's pixels.
 import test_tabs { BrowserTab, css, wait }
-import ./helpers {
-  is_solid_at, open_game, open_on_phone, point_at, send_wolf, start_monday, text_of,
-}
+import ./helpers { is_solid_at, open_game, open_on_phone, point_at, send_wolf, start_day, text_of }
 import ./rules/geometry { Vec, vec }
 
 with test_tabs
@@ -58,7 +56,7 @@ test "so does a double tap on a sideways phone" {
 }
 
 test "after a double click on Back to work, he stays where he was standing" {
-  tab = start_monday()
+  tab = start_day(:monday)
   send_wolf(tab, 100.0, 100.0, 3s)
   tab.click("Pause")
   press_twice(tab, :mouse, "Back to work", 130ms)
@@ -67,7 +65,8 @@ test "after a double click on Back to work, he stays where he was standing" {
 }
 
 test "a quick click elsewhere on the field sends him there" {
-  tab = start_monday()
+  tab = open_game()
+  tab.click("Start work")
   wait(100ms)
   send_wolf(tab, 300.0, 230.0, 3s)
   expect text_of(tab, ".time") == "0:03" and is_solid_at(tab, 294.0, 232.0)
@@ -170,7 +169,7 @@ test "a press in between doesn't let a stray one through" {
 
 test "a stray press doesn't click a button either, however long it's held" {
   tool = each(Tool.all)
-  tab = start_monday()
+  tab = start_day(:monday)
   tab.click("Pause")
   spot = middle_of(tab, "Back to work")
   press(tab, tool, spot)

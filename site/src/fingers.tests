@@ -1,17 +1,12 @@
 // Several fingers on the field at once, on an upright phone.
 import random
 import test_tabs { BrowserTab, css, wait }
-import ./helpers { color_of, is_solid_at, open_on_phone, spot_of }
+import ./helpers { color_of, is_solid_at, spot_of, start_day }
 import ./rules/geometry { Vec, vec }
 
 with test_tabs
 
-fn start_on_phone() -> BrowserTab {
-  tab = open_on_phone(390, 664)
-  tab.tap("Start work")
-  wait(600ms)
-  tab
-}
+const upright = (390, 664)
 
 fn put_down(tab: BrowserTab, finger: Int, place: Vec) {
   spot = spot_of(tab, place.x, place.y)
@@ -24,7 +19,7 @@ fn slide(tab: BrowserTab, finger: Int, place: Vec) {
 }
 
 test "he follows the first finger after a second has brushed the field, and never turns to that" {
-  tab = start_on_phone()
+  tab = start_day(:monday, phone: upright)
   put_down(tab, 1, vec(200.0, 300.0))
   wait(2s)
   put_down(tab, 2, vec(60.0, 100.0))
@@ -38,7 +33,7 @@ test "he follows the first finger after a second has brushed the field, and neve
 }
 
 test "a second finger waits its turn, and takes over when the first is lifted" {
-  tab = start_on_phone()
+  tab = start_day(:monday, phone: upright)
   put_down(tab, 1, vec(200.0, 300.0))
   put_down(tab, 2, vec(60.0, 100.0))
   wait(2s)
@@ -62,7 +57,7 @@ test "however fingers come and go, he's sent just where the earliest that's stil
 
   // A run takes seconds in Chromium, so there are a dozen seeds in place of generated inputs.
   var rng = random.new(each(0..12))
-  tab = start_on_phone()
+  tab = start_day(:monday, phone: upright)
 
   // The turns at which each finger that's down arrived, and last moved.
   var down = Map<Int, (Int, Int)>(), steered_at = 0
@@ -91,7 +86,7 @@ test "however fingers come and go, he's sent just where the earliest that's stil
 
 test "a finger that's lifted off the field's edge, or interrupted, doesn't keep the next one waiting" {
   is_interrupted = each(false, true)
-  tab = start_on_phone()
+  tab = start_day(:monday, phone: upright)
   for finger in 1..=2 { put_down(tab, finger, place_for(finger)) }
   if is_interrupted {
     tab.cancel_touch()

@@ -1,10 +1,10 @@
 import test_tabs { becomes_true, css, open_blank_tab, role, wait }
-import ./helpers { hold, open_game, send_wolf, start_monday, text_of, win_monday }
+import ./helpers { hold, open_game, send_wolf, start_day, text_of, win_monday }
 
 with test_tabs
 
 test "any day can be chosen, even in the middle of another, and some begin half undone" {
-  tab = start_monday()
+  tab = start_day(:monday)
   hold(tab, "up", 1s)
   tab.click("Wednesday, 0 of 3 buttons")
   expect text_of(tab, ".sampler h2") == "Washing Day" and text_of(tab, ".time") == "0:00"
@@ -16,7 +16,7 @@ test "any day can be chosen, even in the middle of another, and some begin half 
 
 test "a win outlasts a worse try and a reload, and he picks up on the next day" {
   set_time_limit(120s)
-  tab = start_monday()
+  tab = start_day(:monday)
   win_monday(tab)
   tab.click("Try again")
   tab.click("Count heads")
@@ -32,9 +32,7 @@ test "a win outlasts a worse try and a reload, and he picks up on the next day" 
 
 test "a day's buttons go by its own targets" {
   set_time_limit(120s)
-  tab = open_game()
-  tab.click("Tuesday, 0 of 3 buttons")
-  tab.click("Start work")
+  tab = start_day(:tuesday)
   send_wolf(tab, 170.0, 370.0, 3s)
   send_wolf(tab, 350.0, 300.0, 2s)
   send_wolf(tab, 500.0, 310.0, 2s)
@@ -60,7 +58,7 @@ test "two tabs add to the same album" {
 }
 
 test "opening the album stops the clock" {
-  tab = start_monday()
+  tab = start_day(:monday)
   hold(tab, "up", 600ms)
   tab.click("Album")
   wait(3s)
@@ -107,9 +105,7 @@ test "an album with more darns on a side than stitches is set aside" {
 }
 
 test "Sunday's portrait can be saved, and leads to the album" {
-  tab = open_game()
-  tab.click("Sunday, 0 of 3 buttons")
-  tab.click("Start work")
+  tab = start_day(:sunday)
   tab.click("Count heads")
   tab.click("Save the portrait")
   expect becomes_true(5s, () => tab.downloads().size == 1)
@@ -120,7 +116,7 @@ test "Sunday's portrait can be saved, and leads to the album" {
 }
 
 test "the help lists the keys, and they do nothing while it's open" {
-  tab = start_monday()
+  tab = start_day(:monday)
   tab.click("How to play")
   for words in [
     "Start the field over",

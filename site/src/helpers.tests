@@ -22,9 +22,19 @@ pub fn open_on_phone(across: Int, down: Int) -> BrowserTab {
   tab
 }
 
-pub fn start_monday() -> BrowserTab {
-  tab = open_game()
-  tab.click("Start work")
+// For half a second after a card's button has started play, a press near it is taken for the second
+// half of a double click. This wait outlasts that, and is a whole number of frames.
+pub const stray_press_wait = 600ms
+
+// Starts work on a fresh day, by mouse or on a phone of this size, and waits until any press
+// counts.
+pub fn start_day(day: Day, phone: (Int, Int)? = none) -> BrowserTab {
+  tab = if phone is some((across, down)) { open_on_phone(across, down) } else { open_game() }
+  for label in ["{day.label}, 0 of 3 buttons", "Start work"] {
+    if phone is none { tab.click(label) } else { tab.tap(label) }
+  }
+
+  wait(stray_press_wait)
   tab
 }
 
@@ -88,13 +98,7 @@ pub fn snag_on_monday(tab: BrowserTab) {
 // showing.
 pub data Twins { tab: BrowserTab, pasture: Pasture }
 
-pub fn Twins.new(day: Day) -> Twins {
-  tab = open_game()
-  tab.click("{day.label}, 0 of 3 buttons")
-  tab.click("Start work")
-  wait(200ms)
-  Twins { tab, pasture: day.job().begin() }
-}
+pub fn Twins.new(day: Day) -> Twins { Twins { tab: start_day(day), pasture: day.job().begin() } }
 
 pub table Arrow | x: F64 | y: F64 {
   up            | 0.0    | -1.0

@@ -1,6 +1,7 @@
-// Choosing, unpicking and darning, by keys, mouse and touch.
+// Choosing, unpicking and darning, by keys, mouse and touch. On Thursday his rump is bare, so he
+// can darn at once.
 import test_tabs { BrowserTab, css, open_blank_tab, role, wait }
-import ./helpers { hold, open_game, send_wolf, snag_on_monday, start_monday, text_of, win_monday }
+import ./helpers { hold, open_game, send_wolf, snag_on_monday, start_day, text_of, win_monday }
 
 with test_tabs
 
@@ -8,15 +9,8 @@ fn chosen(tab: BrowserTab) -> Text { text_of(tab, `.gauges [aria-pressed="true"]
 
 fn is_darning(tab: BrowserTab) -> Bool { tab.attribute("Darn", "aria-pressed") == "true" }
 
-// His rump is bare, so he can darn at once.
-fn start_thursday(tab: BrowserTab) -> BrowserTab {
-  tab.click("Thursday, 0 of 3 buttons")
-  tab.click("Start work")
-  tab
-}
-
 test "a gauge or its key chooses a side, and each try begins with the rump" {
-  tab = start_monday()
+  tab = start_day(:monday)
   expect chosen(tab) == "Rump"
   for i, label in ["Hood", "Left flank", "Right flank", "Rump"] {
     tab.press("{i + 1}")
@@ -32,8 +26,8 @@ test "a gauge or its key chooses a side, and each try begins with the rump" {
   expect chosen(tab) == "Rump"
 }
 
-test "the new keys work with Shift held, and none of them starts the clock" {
-  tab = start_thursday(open_game())
+test "the keys that choose, unpick and darn work with Shift held, and none starts the clock" {
+  tab = start_day(:thursday)
   tab.key_down("shift")
   tab.press("e")
   wait(2s)
@@ -46,7 +40,7 @@ test "the new keys work with Shift held, and none of them starts the clock" {
 }
 
 test "a thread that's unpicked before his first step can be bitten, which starts the clock" {
-  tab = start_monday()
+  tab = start_day(:monday)
   tab.click("Unpick")
   expect tab.is_disabled("Unpick")
   tab.press("space")
@@ -55,7 +49,7 @@ test "a thread that's unpicked before his first step can be bitten, which starts
 }
 
 test "a pause keeps darning on and takes no needlework, and a new try begins with it off" {
-  tab = start_thursday(open_game())
+  tab = start_day(:thursday)
   tab.press("e")
   tab.press("p")
   for key in ["e", "1", "q"] { tab.press(key) }
@@ -66,11 +60,7 @@ test "a pause keeps darning on and takes no needlework, and a new try begins wit
 }
 
 test "each press of Darn turns it on or off just once, however it's pressed" {
-  tab = open_blank_tab()
-  tab.add_touch_screen()
-  tab.visit("/")
-  tab.set_frame_rate(5)
-  _ = start_thursday(tab)
+  tab = start_day(:thursday, phone: (1280, 800))
   tab.click("Darn")
   expect is_darning(tab)
   tab.tap("Darn")
@@ -84,7 +74,7 @@ test "each press of Darn turns it on or off just once, however it's pressed" {
 }
 
 test "a second finger can darn, choose and unpick while the first is still steering" {
-  tab = start_thursday(open_game())
+  tab = start_day(:thursday)
   tab.finger_down(css("#field"), 300.0, 150.0)
   tab.finger_down("Darn", 20.0, 10.0, finger: 2)
   tab.finger_up(finger: 2)
@@ -97,7 +87,7 @@ test "a second finger can darn, choose and unpick while the first is still steer
 }
 
 test "a bramble turns darning off, and E and Q do nothing until he has bitten through" {
-  tab = start_thursday(open_game())
+  tab = start_day(:thursday)
   tab.click("Darn")
   send_wolf(tab, 630.0, 60.0, 7s)
   expect text_of(tab, ".running b") == "Hood"
@@ -113,7 +103,7 @@ test "a bramble turns darning off, and E and Q do nothing until he has bitten th
 }
 
 test "the kept stitches and the time show beside their targets, and darns don't count as kept" {
-  tab = start_thursday(open_game())
+  tab = start_day(:thursday)
   tab.press("e")
   send_wolf(tab, 130.0, 80.0, 3s)
   [on_suit, _, _] = tab.texts(css(".ledger b")) else panic("the sum has another form")
@@ -123,7 +113,7 @@ test "the kept stitches and the time show beside their targets, and darns don't 
 
 test "he unpicks a flank, darns it back and fills the pen, and the album remembers" {
   set_time_limit(120s)
-  tab = start_monday()
+  tab = start_day(:monday)
   tab.press("2")
   tab.press("q")
   send_wolf(tab, 340.0, 300.0, 3s)

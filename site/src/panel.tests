@@ -1,5 +1,5 @@
 import test_tabs { BrowserTab, css, wait }
-import ./helpers { color_of, hold, is_solid_at, send_wolf, snag_on_monday, start_monday, text_of }
+import ./helpers { color_of, hold, is_solid_at, send_wolf, snag_on_monday, start_day, text_of }
 
 with test_tabs
 
@@ -8,7 +8,7 @@ fn numbers_in(tab: BrowserTab, selector: Str) -> List<Int> {
 }
 
 test "the clock waits for his first step, and stops for a pause" {
-  tab = start_monday()
+  tab = start_day(:monday)
   wait(3s)
   expect text_of(tab, ".time") == "0:00"
   hold(tab, "up", 400ms)
@@ -23,8 +23,7 @@ test "the clock waits for his first step, and stops for a pause" {
 }
 
 test "leaving the tab pauses the game, and lets go of the keys" {
-  tab = start_monday()
-  wait(200ms)
+  tab = start_day(:monday)
   tab.key_down("up")
   wait(600ms)
   tab.hide()
@@ -35,7 +34,7 @@ test "leaving the tab pauses the game, and lets go of the keys" {
 }
 
 test "the gauges and the sum follow the suit as it unravels" {
-  tab = start_monday()
+  tab = start_day(:monday)
   expect text_of(tab, ".ledger") == "200 on the suit + 0 on the ground = 200 stitches"
   snag_on_monday(tab)
   send_wolf(tab, 600.0, 545.0, 0s)
@@ -52,7 +51,7 @@ test "the gauges and the sum follow the suit as it unravels" {
 
 test "the thread can be bitten only while it runs, by the button or by Space with Shift held" {
   by_key = each(true, false)
-  tab = start_monday()
+  tab = start_day(:monday)
   expect tab.is_disabled("Bite thread")
   snag_on_monday(tab)
   expect tab.has_text(css(".advice"), "Snagged! Your rump is unraveling.")
@@ -65,7 +64,7 @@ test "the thread can be bitten only while it runs, by the button or by Space wit
 
 test "with Shift held or Keep facing on, he goes north with his nose still to the east" {
   by_key = each(true, false)
-  tab = start_monday()
+  tab = start_day(:monday)
   if by_key { tab.key_down("shift") } else { tab.click("Keep facing") }
   expect tab.attribute("Keep facing", "aria-pressed") == "true"
   send_wolf(tab, 90.0, 150.0, 3s)
@@ -73,7 +72,7 @@ test "with Shift held or Keep facing on, he goes north with his nose still to th
 }
 
 test "starting over knits the suit up again, and turns Keep facing off" {
-  tab = start_monday()
+  tab = start_day(:monday)
   snag_on_monday(tab)
   tab.press("f")
   tab.press("r")
@@ -83,7 +82,7 @@ test "starting over knits the suit up again, and turns Keep facing off" {
 }
 
 test "the count rises as sheep come in, and falls as they follow him out" {
-  tab = start_monday()
+  tab = start_day(:monday)
   send_wolf(tab, 330.0, 380.0, 3s)
   send_wolf(tab, 520.0, 315.0, 2s)
   send_wolf(tab, 680.0, 300.0, 2s)
@@ -95,7 +94,7 @@ test "the count rises as sheep come in, and falls as they follow him out" {
 }
 
 test "the keys still work after a button has been clicked, and Space doesn't press it again" {
-  tab = start_monday()
+  tab = start_day(:monday)
   snag_on_monday(tab)
   tab.click("Keep facing")
   tab.press("space")
@@ -106,7 +105,7 @@ test "the keys still work after a button has been clicked, and Space doesn't pre
 }
 
 test "a second finger can bite while the first is still steering" {
-  tab = start_monday()
+  tab = start_day(:monday)
   snag_on_monday(tab)
   tab.finger_down(css("#field"), 300.0, 550.0)
   tab.finger_down("Bite thread", 20.0, 10.0, finger: 2)
@@ -115,7 +114,7 @@ test "a second finger can bite while the first is still steering" {
 }
 
 test "Shift still keeps him facing when it's been held through starting over" {
-  tab = start_monday()
+  tab = start_day(:monday)
   tab.key_down("shift")
   tab.press("r")
   wait(200ms)
@@ -152,8 +151,7 @@ fn break_off(tab: BrowserTab, interlude: Interlude, meanwhile: fn()) {
 test "he keeps facing just when Shift is down, whenever it was pressed or let go" {
   set_time_limit(120s)
   (interlude, is_down, by_key) = (each(Interlude.all), each(true, false), each(true, false))
-  tab = start_monday()
-  wait(600ms)  // Any sooner, and Start work's next click would be half of a double click.
+  tab = start_day(:monday)
   if not is_down { tab.key_down("shift") }
   break_off(tab, interlude, () => if is_down { tab.key_down("shift") } else { tab.key_up("shift") })
   if by_key { hold(tab, "up", 200ms) } else { send_wolf(tab, 90.0, 150.0, 200ms) }

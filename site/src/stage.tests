@@ -1,5 +1,5 @@
 import test_tabs { css, wait }
-import ./helpers { hold, open_on_phone }
+import ./helpers { hold, open_on_phone, start_day }
 
 with test_tabs
 
@@ -28,8 +28,7 @@ test "the field and every button fit a screen of any shape while he works" {
 }
 
 test "on an upright field, a tap and a key still send him where they point" {
-  tab = open_on_phone(390, 700)
-  tab.tap("Start work")
+  tab = start_day(:monday, phone: (390, 700))
   box = tab.bounding_box(css("#field"))
   (x, y) = (box.width * 0.15, box.height * 0.85)
   expect box.height > box.width

@@ -1,5 +1,5 @@
 import test_tabs { TestColor }
-import ../helpers { Twins, break_wednesdays_fence, is_solid_at, start_monday, text_of, win_monday }
+import ../helpers { Twins, break_wednesdays_fence, is_solid_at, start_day, text_of, win_monday }
 import ../rules/sheep { Sheep }
 
 with test_tabs
@@ -94,7 +94,7 @@ test "the ground is pale or dark as far as a sheep can see, and turns dark at ha
 }
 
 test "the gate stands open until the whole flock is in, and is shut at the head count" {
-  tab = start_monday()
+  tab = start_day(:monday)
   expect not is_solid_at(tab, 700.0, 285.0) and not is_solid_at(tab, 700.0, 315.0)
   win_monday(tab)
   expect is_solid_at(tab, 700.0, 285.0) and is_solid_at(tab, 700.0, 315.0)
