@@ -38,6 +38,20 @@ pub fn start_day(day: Day, phone: (Int, Int)? = none) -> BrowserTab {
   tab
 }
 
+// Opens the album in a browser that has saved this JSON.
+pub fn open_saved_album(album: Str) -> BrowserTab {
+  tab = open_blank_tab()
+  tab.store(:local, "album", album)
+  tab.visit("/")
+  tab.click("Album")
+  tab
+}
+
+// The JSON of an album that has just this portrait, and no buttons.
+pub fn album_of(day: Day, portrait: Str) -> Text {
+  `{"entries":{"` + day.name + `":{"awards":[],"portrait":` + portrait + "}}}"
+}
+
 // Where a place is drawn, in pixels from the field's top left corner. Upright, its east is at the
 // top.
 pub fn spot_of(tab: BrowserTab, x: F64, y: F64) -> Vec {

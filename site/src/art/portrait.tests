@@ -1,17 +1,13 @@
 import json
-import test_tabs { BrowserTab, TestColor, css, open_blank_tab }
+import test_tabs { BrowserTab, TestColor, css }
+import ../helpers { album_of, open_saved_album }
 import ../rules/suit { Darns }
 
 with test_tabs
 
 // Opens the album with just this portrait in it.
 fn sit_for(outcome: Outcome) -> BrowserTab {
-  tab = open_blank_tab()
-  entry = `{"awards":[],"portrait":` + json.encode(outcome) + "}"
-  tab.store(:local, "album", `{"entries":{"sunday":` + entry + "}}")
-  tab.visit("/")
-  tab.click("Album")
-  tab
+  open_saved_album(album_of(:sunday, json.encode(outcome)))
 }
 
 fn sample(tab: BrowserTab, place: Vec) -> TestColor {
