@@ -1,7 +1,9 @@
 import test_tabs { css, wait }
 import ./helpers {
-  color_of, hold, is_solid_at, open_game, point_at, send_wolf, snag_on_monday, start_day,
+  color_of, has_a_cross, hold, is_solid_at, open_game, point_at, send_wolf, snag_on_monday,
+  start_day, text_of,
 }
+import ./rules/geometry { vec }
 
 with test_tabs
 
@@ -29,6 +31,28 @@ test "a click sends him to a place, and moving the pointer afterward doesn't" {
   point_at(tab, 600.0, 300.0)
   wait(3s)
   expect is_solid_at(tab, 100.0, 108.0)
+}
+
+test "opposite keys cancel out, and the clock waits until one is let go" {
+  tab = start_day(:monday)
+  for key in ["left", "right"] { tab.key_down(key) }
+  wait(2s)
+  expect is_solid_at(tab, 90.0, 300.0) and text_of(tab, ".time") == "0:00"
+  for key in ["left", "right"] {
+    tab.key_up(key)
+    wait(1s)
+  }
+
+  expect is_solid_at(tab, 240.0, 300.0) and text_of(tab, ".time") == "0:02"
+}
+
+test "a cross marks where he has been sent, until a key takes over" {
+  tab = start_day(:monday)
+  send_wolf(tab, 600.0, 300.0, 1s)
+  expect has_a_cross(tab, vec(600.0, 300.0))
+  hold(tab, "up", 200ms)
+  wait(4s)
+  expect not has_a_cross(tab, vec(600.0, 300.0)) and is_solid_at(tab, 245.0, 285.0)
 }
 
 test "he follows a drag, and stops if the touch is interrupted" {

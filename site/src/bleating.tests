@@ -1,6 +1,6 @@
 // Bleating, by keys, mouse and touch.
 import test_tabs { css, wait }
-import ./helpers { Twins, is_solid_at, open_game, start_day, text_of }
+import ./helpers { Twins, is_darning, is_solid_at, open_game, start_day, text_of }
 
 with test_tabs
 
@@ -47,7 +47,7 @@ test "Shift and B bleats while he darns, and costs no stitches" {
   tab.click("Darn")
   tab.press("shift+b")
   wait(1s)
-  expect tab.is_disabled("Bleat") and tab.attribute("Darn", "aria-pressed") == "true"
+  expect tab.is_disabled("Bleat") and is_darning(tab)
   expect text_of(tab, ".ledger") == "150 on the suit + 50 on the ground = 200 stitches"
 }
 

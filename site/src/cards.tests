@@ -1,5 +1,7 @@
 import test_tabs { BrowserTab, css, role, wait }
-import ./helpers { hold, send_wolf, snag_on_monday, start_day, text_of, win_monday }
+import ./helpers {
+  hold, lead_mondays_flock, open_game, send_wolf, snag_on_monday, start_day, text_of, win_monday,
+}
 
 with test_tabs
 
@@ -7,6 +9,15 @@ with test_tabs
 fn is_pale_at(tab: BrowserTab, x: F64, y: F64) -> Bool {
   scale = tab.bounding_box(css(".portrait")).width / 440.0
   tab.color_at(css(".portrait"), x * scale, y * scale).r > 195
+}
+
+type Mouth = smiling | turned_down | unclear
+
+// The mouth on his felt nose is a pale line on black, and this goes by where its corners are.
+fn mouth(tab: BrowserTab) -> Mouth {
+  is_up = is_pale_at(tab, 211.5, 164.4) and is_pale_at(tab, 228.5, 164.4)
+  is_down = is_pale_at(tab, 213.2, 167.9) and is_pale_at(tab, 226.8, 167.9)
+  if is_up == is_down { :unclear } else if is_up { :smiling } else { :turned_down }
 }
 
 test "a full pen ends the day with a head count and a portrait, and leads on to the next" {
@@ -24,6 +35,47 @@ test "a full pen ends the day with a head count and a portrait, and leads on to 
   expect is_pale_at(tab, 102.0, 331.0)
   tab.press("enter")
   expect text_of(tab, ".sampler h2") == "The Long Hedge" and text_of(tab, ".penned") == "0 of 8"
+}
+
+test "from the last sheep's coming in, the advice is to keep them there, and then he smiles" {
+  tab = start_day(:monday)
+  lead_mondays_flock(tab)
+  send_wolf(tab, 860.0, 300.0, 0s)
+  var frames_all_in = 0
+  while tab.count(css(".sampler")) == 0 {
+    is_all_in = text_of(tab, ".penned") == "6 of 6"
+    advice = text_of(tab, ".advice")
+    expect (advice == "That's everyone. Keep them in while the gate shuts.") == is_all_in
+    if is_all_in { frames_all_in += 1 }
+    wait(200ms)
+  }
+
+  // The gate takes a second and a half, which is seven frames and a half.
+  expect frames_all_in is 7 | 8
+  expect text_of(tab, ".advice") == "" and mouth(tab) == :smiling
+}
+
+test "he smiles on the briefing, and not at a head count of none that's taken during a pause" {
+  expect mouth(open_game()) == :smiling
+  tab = start_day(:monday)
+  hold(tab, "up", 600ms)
+  wait(2600ms)
+  tab.press("p")
+  tab.click("Count heads")
+  expect text_of(tab, ".sampler hgroup p") == "Monday's head count, after 0:03"
+  expect text_of(tab, ".sampler h2") == "0 of 6 in the pen" and mouth(tab) == :turned_down
+}
+
+test "a thread that's never bitten takes the whole suit, and he sits for his portrait nude" {
+  tab = start_day(:monday)
+  tab.press("q")
+  for (x, y) in [(620.0, 320.0), (90.0, 320.0), (620.0, 340.0)] { send_wolf(tab, x, y, 5s) }
+  send_wolf(tab, 300.0, 340.0, 4s)
+  expect text_of(tab, ".ledger") == "0 on the suit + 200 on the ground = 200 stitches"
+  expect text_of(tab, ".advice")
+    == "Nobody is fooled now. Drive the flock through the gate, or darn a side with loose yarn."
+  tab.click("Count heads")
+  expect tab.is_visible(role(:img, "Portrait: Nude with Crook"))
 }
 
 test "counting heads early shows who's missing, and what remains of the suit" {

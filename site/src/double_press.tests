@@ -1,6 +1,8 @@
 // Presses that come just after a card's button has started play. Spots are in the screen's pixels.
 import test_tabs { BrowserTab, css, wait }
-import ./helpers { is_solid_at, open_game, open_on_phone, point_at, send_wolf, start_day, text_of }
+import ./helpers {
+  chosen, is_solid_at, open_game, open_on_phone, point_at, send_wolf, start_day, text_of,
+}
 import ./rules/geometry { Vec, vec }
 
 with test_tabs
@@ -147,7 +149,7 @@ test "a stray press that's held and dragged steers nobody, and keys work all the
   press(tab, :mouse, middle_of(tab, "Start work"))
   tab.pointer_down()
   tab.press("2")
-  expect text_of(tab, `.gauges [aria-pressed="true"] b`) == "Left flank"
+  expect chosen(tab) == "Left flank"
   tab.press_in("Unpick", "enter")
   expect text_of(tab, ".running b") == "Left flank"
   wait(1s)

@@ -1,7 +1,7 @@
 // Several fingers on the field at once, on an upright phone.
 import random
 import test_tabs { BrowserTab, css, wait }
-import ./helpers { color_of, is_solid_at, spot_of, start_day }
+import ./helpers { has_a_cross, is_solid_at, spot_of, start_day }
 import ./rules/geometry { Vec, vec }
 
 with test_tabs
@@ -46,11 +46,6 @@ test "a second finger waits its turn, and takes over when the first is lifted" {
 // Each touch has a place of its own, too far off for him to reach, so a cross marks it if he's
 // sent.
 fn place_for(turn: Int) -> Vec { vec(650.0, 60.0 + 50.0 * F64(turn)) }
-
-fn has_a_cross(tab: BrowserTab, place: Vec) -> Bool {
-  color = color_of(tab, ".action", place.x, place.y)
-  color.a == 255 and color.r > 170 and color.g < 150
-}
 
 test "however fingers come and go, he's sent just where the earliest that's still down last was" {
   set_time_limit(120s)

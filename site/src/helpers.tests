@@ -93,12 +93,26 @@ pub fn is_solid_at(tab: BrowserTab, x: F64, y: F64) -> Bool {
 
 pub fn text_of(tab: BrowserTab, selector: Str) -> Text { tab.texts(css(selector)).join(" | ") }
 
-// Gathers both of Monday's huddles and leads them in, well clear of the brambles.
-pub fn win_monday(tab: BrowserTab) {
+pub fn chosen(tab: BrowserTab) -> Text { text_of(tab, `.gauges [aria-pressed="true"] b`) }
+
+pub fn is_darning(tab: BrowserTab) -> Bool { tab.attribute("Darn", "aria-pressed") == "true" }
+
+// The red cross marks where he has been sent.
+pub fn has_a_cross(tab: BrowserTab, place: Vec) -> Bool {
+  color = color_of(tab, ".action", place.x, place.y)
+  color.a == 255 and color.r > 170 and color.g < 150
+}
+
+// Gathers both of Monday's huddles and leads them to the gate, well clear of the brambles.
+pub fn lead_mondays_flock(tab: BrowserTab) {
   send_wolf(tab, 300.0, 230.0, 2400ms)
   send_wolf(tab, 330.0, 350.0, 1600ms)
   send_wolf(tab, 520.0, 315.0, 2s)
   send_wolf(tab, 680.0, 300.0, 1600ms)
+}
+
+pub fn win_monday(tab: BrowserTab) {
+  lead_mondays_flock(tab)
   send_wolf(tab, 860.0, 300.0, 5s)
 }
 

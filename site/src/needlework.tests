@@ -1,13 +1,9 @@
 // Choosing, unpicking and darning, by keys, mouse and touch. On Thursday his rump is bare, so he
 // can darn at once.
-import test_tabs { BrowserTab, css, open_blank_tab, role, wait }
-import ./helpers { hold, open_game, send_wolf, snag_on_monday, start_day, text_of, win_monday }
+import test_tabs { css, role, wait }
+import ./helpers { chosen, is_darning, send_wolf, start_day, text_of, win_monday }
 
 with test_tabs
-
-fn chosen(tab: BrowserTab) -> Text { text_of(tab, `.gauges [aria-pressed="true"] b`) }
-
-fn is_darning(tab: BrowserTab) -> Bool { tab.attribute("Darn", "aria-pressed") == "true" }
 
 test "a gauge or its key chooses a side, and each try begins with the rump" {
   tab = start_day(:monday)

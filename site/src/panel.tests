@@ -1,5 +1,7 @@
 import test_tabs { BrowserTab, css, wait }
-import ./helpers { color_of, hold, is_solid_at, send_wolf, snag_on_monday, start_day, text_of }
+import ./helpers {
+  chosen, hold, is_darning, is_solid_at, send_wolf, snag_on_monday, start_day, text_of,
+}
 
 with test_tabs
 
@@ -20,6 +22,16 @@ test "the clock waits for his first step, and stops for a pause" {
   tab.press("p")
   wait(2200ms)
   expect not tab.is_visible("Tea break") and text_of(tab, ".time") == "0:04"
+}
+
+test "at one frame a second, the game slows down and doesn't jump ahead" {
+  tab = start_day(:monday)
+  tab.set_frame_rate(1)
+  hold(tab, "up", 1s)
+  for time in ["0:05", "0:10"] {
+    wait(25s)
+    expect text_of(tab, ".time") == time
+  }
 }
 
 test "leaving the tab pauses the game, and lets go of the keys" {
@@ -111,6 +123,27 @@ test "a second finger can bite while the first is still steering" {
   tab.finger_down("Bite thread", 20.0, 10.0, finger: 2)
   tab.finger_up(finger: 2)
   expect tab.is_disabled("Bite thread")
+}
+
+test "a right click works a gauge and Bite thread, but not the field, Unpick or Bleat" {
+  tab = start_day(:monday)
+  for target in [css("#field"), "Unpick", "Bleat"] { tab.right_click(target) }
+  wait(2s)
+  expect text_of(tab, ".time") == "0:00" and tab.count(css(".running")) == 0
+  expect tab.is_enabled("Bleat")
+  tab.right_click(css(".gauges button", showing: "Hood"))
+  expect chosen(tab) == "Hood"
+  tab.press("q")
+  expect text_of(tab, ".running b") == "Hood"
+  tab.right_click("Bite thread")
+  wait(1600ms)
+  expect tab.count(css(".running")) == 0 and text_of(tab, ".time") == "0:01"
+}
+
+test "a right click leaves Darn off" {
+  tab = start_day(:thursday)
+  tab.right_click("Darn")
+  expect tab.is_enabled("Darn") and not is_darning(tab)
 }
 
 test "Shift still keeps him facing when it's been held through starting over" {

@@ -1,5 +1,7 @@
-import test_tabs { TestColor }
-import ../helpers { Twins, break_wednesdays_fence, is_solid_at, start_day, text_of, win_monday }
+import test_tabs { TestColor, wait }
+import ../helpers {
+  Twins, break_wednesdays_fence, color_of, hold, is_solid_at, start_day, text_of, win_monday,
+}
 import ../rules/sheep { Sheep }
 
 with test_tabs
@@ -153,4 +155,21 @@ test "a bleat's word and its ring stay where he made it, until the call is over"
   expect twins.color_at(edge).a > 0
   twins.stand(1)
   expect not shows_lettering(twins, word) and twins.color_at(edge).a == 0
+}
+
+// A canvas rounds the color of a pixel that's mostly clear.
+fn is_plum(color: TestColor) -> Bool { is_like(TestColor { ..color, a: 255 }, 110, 36, 70) }
+
+test "dusk falls over the last minute, until it's two fifths opaque" {
+  set_time_limit(120s)
+  tab = start_day(:monday)
+  hold(tab, "up", 600ms)
+  wait(118400ms)
+  expect text_of(tab, ".time") == "1:59" and color_of(tab, ".action", 900.0, 550.0).a == 0
+  wait(31s)
+  halfway = color_of(tab, ".action", 900.0, 550.0)
+  expect text_of(tab, ".late .target") == "2:30 of 0:15" and is_plum(halfway) and halfway.a == 51
+  wait(30s)
+  sunset = color_of(tab, ".action", 900.0, 550.0)
+  expect tab.is_visible("Monday's head count, after 3:00") and is_plum(sunset) and sunset.a == 102
 }
