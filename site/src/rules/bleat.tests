@@ -1,31 +1,20 @@
 // Bleating, played on the week's own fields.
 import ./field { Field }
 import ./geometry { capsule, circle, from_angle, vec }
+import ./helpers { east, facing_east, no_suit, north, run, sheep_at, stand, wool_worn_to }
 import ./pasture { Pasture }
 import ./sheep { Breed }
-import ./sight { Pose }
-import ./suit { Side }
 import ./week { Day }
 import ./wolf { Steering }
 import ./wool { Wool }
-
-const east = vec(1.0, 0.0)
-
-fn Pasture.stand(edit self, ticks: Int) {
-  for _ in 0..ticks { @tick(Steering {}) }
-}
 
 fn Pasture.gap_to(self, number: Int) -> F64 {
   distance(@wolf.pose.place, @flock[number].pose.place)
 }
 
-fn sheep_at(x: F64, y: F64, breed: Breed = :ewe) -> Sheep {
-  Sheep { pose: Pose { place: vec(x, y), facing: east }, breed }
-}
-
 // He faces east, halfway down Monday's field.
 fn meadow(x: F64, flock: [Sheep], wool: Wool = Wool()) -> Pasture {
-  Pasture(Day.monday.job().field, Pose { place: vec(x, 300.0), facing: east }, wool, flock.list())
+  Pasture(Day.monday.job().field, facing_east(x, 300.0), wool, flock.list())
 }
 
 fn after_bleating(take pasture: Pasture) -> Pasture {
@@ -33,23 +22,13 @@ fn after_bleating(take pasture: Pasture) -> Pasture {
   pasture
 }
 
-// All of its yarn lies well away from the field.
-fn no_suit() -> Wool {
-  var wool = Wool()
-  for side in Side.all {
-    wool.unravel_along(side, [vec(-100.0, 0.0), vec(-100.0, 401.0)])
-  }
-
-  wool
-}
-
 test "on Saturday morning one ewe hears him and comes, and the rest go on grazing" {
   var quiet = Day.saturday.job().begin()
   var called = after_bleating(quiet)
   expect (called.gap_to(0).round(), called.gap_to(1).round()) == (419.0, 383.0)
   expect called.last_bleat?.hearers == [1].list()
-  quiet.stand(60)
-  called.stand(60)
+  stand(edit quiet, 60)
+  stand(edit called, 60)
   expect called.gap_to(1).is_near(383.0 - 90.0, 3.0)
   for i, sheep in called.flock { expect (sheep == quiet.flock[i]) == (i != 1) }
 }
@@ -57,9 +36,9 @@ test "on Saturday morning one ewe hears him and comes, and the rest go on grazin
 test "on Friday morning a ram dawdles toward him for three seconds, and then grazes" {
   var pasture = after_bleating(Day.friday.job().begin())
   expect pasture.gap_to(3).round() == 313.0
-  pasture.stand(180)
+  stand(edit pasture, 180)
   expect pasture.gap_to(3).is_near(313.0 - 90.0, 3.0)
-  pasture.stand(60)
+  stand(edit pasture, 60)
   expect pasture.flock[3].velocity.length() < 13.1
 }
 
@@ -78,8 +57,8 @@ test "a ewe in the pen and one that's far off do just what they would have done"
   var quiet = meadow(560.0, [sheep_at(850.0, 300.0), sheep_at(60.0, 60.0)])
   var called = after_bleating(quiet)
   for _ in 0..180 {
-    quiet.stand(1)
-    called.stand(1)
+    stand(edit quiet, 1)
+    stand(edit called, 1)
     expect called.flock == quiet.flock
   }
 }
@@ -88,8 +67,8 @@ test "it carries just 400, and a sheep that strays into earshot afterward isn't 
   var quiet = meadow(430.0, [sheep_at(750.0, 540.0), sheep_at(29.99, 300.0)])
   var called = after_bleating(quiet)
   expect called.gap_to(0) == 400.0 and called.last_bleat?.hearers == [0].list()
-  quiet.stand(180)
-  called.stand(180)
+  stand(edit quiet, 180)
+  stand(edit called, 180)
   expect called.gap_to(1) < 380.0 and called.flock[1] == quiet.flock[1]
 }
 
@@ -98,12 +77,12 @@ test "a called sheep goes at its following pace for just 180 ticks, even along t
 ) {
   // A wall keeps it from arriving, so that it still wants to hurry when the call ends.
   field = Field { ..Day.monday.job().field, walls: [capsule(400.0, 0.0, 400.0, 600.0, 10.0)] }
-  wolf = Pose { place: vec(100.0, 40.0), facing: east }
+  wolf = facing_east(100.0, 40.0)
   var pasture = Pasture(field, wolf, Wool(), [sheep_at(480.0, 40.0, breed: breed)])
   pasture.bleat()
-  pasture.stand(180)
+  stand(edit pasture, 180)
   expect distance(pasture.flock[0].velocity, -east * breed.following_speed) < 0.001
-  pasture.stand(1)
+  stand(edit pasture, 1)
   expect distance(pasture.flock[0].velocity, -east * breed.following_speed) > 2.0
 }
 
@@ -111,7 +90,7 @@ test "a called sheep stops at a fence, and doesn't wear it" (breed: Breed) {
   var wool = Wool()
   wool.unravel_along(:rump, [vec(400.0, 200.0), vec(400.0, 400.0)])
   var pasture = after_bleating(meadow(150.0, [sheep_at(480.0, 300.0, breed: breed)], wool: wool))
-  pasture.stand(180)
+  stand(edit pasture, 180)
   expect pasture.flock[0].pose.place.x.is_near(400.0 + breed.radius, 1.0)
   expect pasture.wool == wool
 }
@@ -123,28 +102,30 @@ test "a wall, a pond or a rail stops a called ewe" {
     Field { ..open, ponds: [circle(360.0, 300.0, 40.0)] },
     Field { pen: Pen { west: 250.0, north: 200.0, east: 396.0, south: 400.0, gate: :north } },
   )
-  wolf = Pose { place: vec(150.0, 300.0), facing: east }
+  wolf = facing_east(150.0, 300.0)
   var pasture = after_bleating(Pasture(field, wolf, Wool(), [sheep_at(480.0, 300.0)]))
-  pasture.stand(180)
+  stand(edit pasture, 180)
   expect distance(pasture.flock[0].pose.place, vec(413.0, 300.0)) < 0.01
 }
 
 test "a sheep that can see him follows or flees just as if he hadn't bleated" (breed: Breed) {
-  var quiet = meadow(150.0, [sheep_at(240.0, 300.0, breed: breed)], wool: each(Wool(), no_suit()))
+  var quiet =
+    meadow(150.0, [sheep_at(240.0, 300.0, breed: breed)], wool: each(Wool(), wool_worn_to(no_suit)))
   var called = after_bleating(quiet)
   expect called.last_bleat?.hearers == [0].list()
   for _ in 0..40 {
-    quiet.tick(Steering { heading: vec(0.0, -1.0) })
-    called.tick(Steering { heading: vec(0.0, -1.0) })
+    run(edit quiet, north, 1)
+    run(edit called, north, 1)
     expect called.flock == quiet.flock
   }
 }
 
 test "a naked wolf can call a sheep, but only as far as the edge of its sight" (breed: Breed) {
-  var pasture =
-    after_bleating(meadow(150.0, [sheep_at(400.0, 300.0, breed: breed)], wool: no_suit()))
+  var pasture = after_bleating(
+    meadow(150.0, [sheep_at(400.0, 300.0, breed: breed)], wool: wool_worn_to(no_suit))
+  )
   for _ in 0..180 {
-    pasture.stand(1)
+    stand(edit pasture, 1)
     expect pasture.gap_to(0) > 178.0
   }
 
@@ -154,11 +135,11 @@ test "a naked wolf can call a sheep, but only as far as the edge of its sight" (
 test "he's ready each morning, and again 600 ticks after a bleat" (day: Day, delay: u8) {
   var pasture = day.job().begin()
   expect pasture.can_bleat()
-  pasture.stand(Int(delay))
+  stand(edit pasture, Int(delay))
   pasture.bleat()
-  pasture.stand(599)
+  stand(edit pasture, 599)
   expect not pasture.can_bleat() and after_bleating(pasture) == pasture
-  pasture.stand(1)
+  stand(edit pasture, 1)
   expect after_bleating(pasture).last_bleat?.made_at == Int(delay) + 600
 }
 
@@ -166,7 +147,7 @@ test "he bleats while he darns, and it costs no stitches" {
   var pasture = Day.thursday.job().begin()
   pasture.toggle_darning()
   pasture.bleat()
-  pasture.stand(180)
+  stand(edit pasture, 180)
   expect pasture.last_bleat is not none
     and pasture.is_darning()
     and pasture.wool.suit.total() == 150
@@ -179,7 +160,7 @@ test "he can bleat while a thread runs, but not while he bites it" {
   pasture.start_biting()
   for _ in 0..40 {
     expect after_bleating(pasture) == pasture
-    pasture.stand(1)
+    stand(edit pasture, 1)
   }
 
   expect after_bleating(pasture).last_bleat?.made_at == 40
@@ -187,8 +168,8 @@ test "he can bleat while a thread runs, but not while he bites it" {
 
 test "a called sheep keeps coming once she's through the gate" {
   var pasture = after_bleating(meadow(900.0, [sheep_at(620.0, 300.0), sheep_at(60.0, 60.0)]))
-  while pasture.head_count() == 0 and pasture.ticks < 180 { pasture.stand(1) }
-  pasture.stand(4)
+  while pasture.head_count() == 0 and pasture.ticks < 180 { stand(edit pasture, 1) }
+  stand(edit pasture, 4)
   expect pasture.head_count() == 1 and pasture.gap_to(0) > 190.0
   expect pasture.flock[0].velocity.x > 103.0
 }
@@ -211,7 +192,7 @@ test "wherever he bleats and then runs, a lone sheep answers just when the rule 
   is_naked: Bool,
 ) {
   sheep = sheep_at(F64(place.0), F64(place.1), breed: breed)
-  var quiet = meadow(F64(x), [sheep], wool: if is_naked { no_suit() } else { Wool() })
+  var quiet = meadow(F64(x), [sheep], wool: if is_naked { wool_worn_to(no_suit) } else { Wool() })
   var called = after_bleating(quiet), has_answered = false
   is_penned = 700 < place.0 < 930 and 195 < place.1 < 405
   hears = (place.0 - x).pow(2) + (place.1 - 300).pow(2) <= 160_000 and not is_penned

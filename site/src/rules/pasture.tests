@@ -1,62 +1,56 @@
 import ./geometry { Vec, capsule, circle, vec }
+import ./helpers { east, facing_east, run, sheep_at, stand, west, wool_worn_to }
 import ./pen { Pen }
 import ./sheep { Breed }
 import ./suit { Side, Suit }
-
-const east = vec(1.0, 0.0)
-const west = vec(-1.0, 0.0)
 
 const open_field = Field {
   pen: Pen { west: 700.0, north: 200.0, east: 900.0, south: 400.0, gate: :west },
 }
 
 // The wolf starts in the west, facing the gate.
-const start = Pose { place: vec(100.0, 300.0), facing: east }
+const start = facing_east(100.0, 300.0)
 
 // One sheep grazes far off, so that the day goes on.
 fn pasture_in(field: Field) -> Pasture { Pasture(field, start, Wool(), [sheep_at(850.0, 520.0)]) }
 
-fn Pasture.walk(edit self, heading: Vec, seconds: F64, is_sidling: Bool = false) {
-  for _ in 0..(seconds * 60.0).to_int_clamped() { @tick(Steering { heading, is_sidling }) }
-}
-
 test "he trots the way he's steered, and a whole suit stays whole on open grass" {
   var pasture = pasture_in(open_field)
-  pasture.walk(east, 2.0)
+  run(edit pasture, east, 120)
   expect 385.0 < pasture.wolf.pose.place.x < 400.0
   expect pasture.wool.suit == Suit {}
 }
 
 test "a tap turns him round almost on the spot" {
   var pasture = pasture_in(open_field)
-  pasture.walk(west, 0.36)
+  run(edit pasture, west, 21)
   expect pasture.wolf.pose.facing.x < -0.99
   expect distance(pasture.wolf.pose.place, vec(100.0, 300.0)) < 15.0
 }
 
 test "he sidles backward without turning, and more slowly" {
   var pasture = pasture_in(open_field)
-  pasture.walk(west, 0.5, is_sidling: true)
+  run(edit pasture, west, 30, is_sidling: true)
   expect pasture.wolf.pose.facing == east
   expect 55.0 < pasture.wolf.pose.place.x < 65.0
 }
 
 test "walls, ponds and the edge of the field stop him" {
   var walled = pasture_in(Field { ..open_field, walls: [capsule(200.0, 0.0, 200.0, 600.0, 9.0)] })
-  walled.walk(east, 3.0)
+  run(edit walled, east, 180)
   expect walled.wolf.pose.place.x.is_near(172.0, 0.01)
-  walled.walk(west, 3.0)
+  run(edit walled, west, 180)
   expect walled.wolf.pose.place.x == 35.0
 
   var wet = pasture_in(Field { ..open_field, ponds: [circle(300.0, 300.0, 50.0)] })
-  wet.walk(east, 3.0)
+  run(edit wet, east, 180)
   expect wet.wolf.pose.place.x.is_near(231.0, 0.01)
 }
 
 // A bramble that just brushes the left of a wolf who trots east.
 fn brushing_past() -> Pasture {
   var pasture = pasture_in(Field { ..open_field, brambles: [circle(160.0, 255.0, 30.0)] })
-  pasture.walk(east, 1.5)
+  run(edit pasture, east, 90)
   pasture
 }
 
@@ -78,7 +72,7 @@ test "each side is caught by a thorn that's beside it, even when he sidles" (sid
 
   field = Field { ..open_field, brambles: [circle(160.0, 255.0, 30.0)] }
   var pasture = Pasture(field, Pose { ..start, facing }, Wool(), [sheep_at(850.0, 520.0)])
-  pasture.walk(east, 2.0, is_sidling: true)
+  run(edit pasture, east, 120, is_sidling: true)
   expect pasture.wool.ground.size > 15
   expect pasture.wool.suit.stitches(side) == 50 - pasture.wool.ground.size
 }
@@ -86,25 +80,25 @@ test "each side is caught by a thorn that's beside it, even when he sidles" (sid
 test "a big bramble catches him though the heart of a small one is nearer" {
   brambles = [circle(100.0, 340.0, 10.0), circle(100.0, 230.0, 60.0)]
   var pasture = pasture_in(Field { ..open_field, brambles: brambles.list() })
-  pasture.walk(east, 0.1)
+  run(edit pasture, east, 6)
   expect pasture.wool.thread?.side == :left
 }
 
 test "he can bite himself free among thorns, and they leave him be until he moves" {
   var pasture = pasture_in(Field { ..open_field, brambles: [circle(160.0, 300.0, 30.0)] })
-  pasture.walk(east, 0.3)
+  run(edit pasture, east, 18)
   expect pasture.can_bite()
   pasture.start_biting()
-  pasture.walk(Vec.zero(), 2.0)
+  stand(edit pasture, 120)
   expect pasture.wool.thread is none
-  pasture.walk(east, 0.1)
+  run(edit pasture, east, 6)
   expect pasture.wool.thread is not none
 }
 
 test "straight through a hedge, it has his hood on the way in and his rump on the way out" {
   hedge = capsule(200.0, 0.0, 200.0, 600.0, 25.0)
   var pasture = pasture_in(Field { ..open_field, brambles: [hedge] })
-  pasture.walk(east, 3.0)
+  run(edit pasture, east, 180)
 
   // It's 44 from the first thorn to the hedge's middle, and the loops make that about 22 stitches.
   expect 20 <= 50 - pasture.wool.suit.face <= 24
@@ -115,15 +109,15 @@ test "biting holds him still for a moment, and then the suit stops unraveling" {
   var pasture = brushing_past()
   began_at = pasture.wolf.pose.place
   pasture.start_biting()
-  pasture.walk(east, 0.6)
+  run(edit pasture, east, 36)
   expect pasture.wool.thread is not none and distance(pasture.wolf.pose.place, began_at) < 10.0
 
   // A second bite doesn't start the first one over.
   pasture.start_biting()
-  pasture.walk(east, 0.1)
+  run(edit pasture, east, 6)
   expect pasture.wool.thread is none
   kept = pasture.wool.suit
-  pasture.walk(east, 1.0)
+  run(edit pasture, east, 60)
   expect pasture.wool.suit == kept
 }
 
@@ -131,10 +125,6 @@ test "with no thread, there's nothing to bite" {
   var pasture = pasture_in(open_field)
   pasture.start_biting()
   expect not pasture.is_biting()
-}
-
-fn sheep_at(x: F64, y: F64, breed: Breed = :ewe) -> Sheep {
-  Sheep { pose: Pose { place: vec(x, y), facing: east }, breed }
 }
 
 // Wool with one side pulled out, into a fence that runs south from `x` and `y` for 400 units.
@@ -149,7 +139,7 @@ fn fence_from(side: Side, x: F64, y: F64) -> Wool {
 test "sheep trail after a woolly wolf, and one that's out of sight stays behind" {
   flock = [sheep_at(100.0, 200.0), sheep_at(100.0, 520.0)]
   var pasture = Pasture(open_field, start, Wool(), flock.list())
-  pasture.walk(east * 0.6, 4.0)
+  run(edit pasture, east * 0.6, 240)
   expect distance(pasture.flock[0].pose.place, pasture.wolf.pose.place) < 90.0
   expect distance(pasture.flock[1].pose.place, vec(100.0, 520.0)) < 30.0
 }
@@ -158,7 +148,7 @@ test "a sheep of any breed runs from the one bare side, and comes to the other t
   bare: Side,
   breed: Breed,
 ) {
-  wolf = Pose { place: vec(400.0, 300.0), facing: east }
+  wolf = facing_east(400.0, 300.0)
   seats = [
     (Side.face, 500.0, 300.0),
     (Side.rump, 300.0, 300.0),
@@ -167,7 +157,7 @@ test "a sheep of any breed runs from the one bare side, and comes to the other t
   ]
   flock = seats.map(((_, x, y)) => sheep_at(x, y, breed: breed))
   var pasture = Pasture(open_field, wolf, fence_from(bare, 30.0, 100.0), flock)
-  pasture.walk(Vec.zero(), 1.5)
+  stand(edit pasture, 90)
   for i, seat in seats {
     gap = distance(pasture.flock[i].pose.place, wolf.place)
     expect if seat.0 == bare { gap > 150.0 } else { gap < 70.0 }
@@ -175,11 +165,11 @@ test "a sheep of any breed runs from the one bare side, and comes to the other t
 }
 
 test "turning around sends a follower running" {
-  wolf = Pose { place: vec(400.0, 300.0), facing: east }
+  wolf = facing_east(400.0, 300.0)
   var pasture = Pasture(open_field, wolf, fence_from(:rump, 30.0, 100.0), [sheep_at(520.0, 300.0)])
-  pasture.walk(Vec.zero(), 2.0)
+  stand(edit pasture, 120)
   expect pasture.flock[0].pose.place.x < 460.0
-  pasture.walk(west * 0.01, 2.0)
+  run(edit pasture, west * 0.01, 120)
   expect pasture.flock[0].pose.place.x > 550.0
 }
 
@@ -232,7 +222,7 @@ test "yarn holds a follower back until it snaps, and then lets it through to him
 
   (shortest, longest) = patience(breed)
   expect shortest < F64(pasture.ticks) / 60.0 < longest
-  pasture.walk(Vec.zero(), 4.0)
+  stand(edit pasture, 240)
   expect distance(pasture.flock[0].pose.place, pasture.wolf.pose.place) < 60.0
 
   // It has made a gap of about its own width, and left the rest of the fence standing.
@@ -246,7 +236,7 @@ test "a follower that has room to walk beside the yarn doesn't wear it" {
     fence_from(:rump, 200.0, 100.0),
     [sheep_at(216.0, 150.0)],
   )
-  pasture.walk(Vec.zero(), 3.0)
+  stand(edit pasture, 180)
   expect pasture.flock[0].pose.place.y > 270.0
   expect pasture.wool.ground.all(stitch => stitch.wear == 0.0)
 }
@@ -254,7 +244,7 @@ test "a follower that has room to walk beside the yarn doesn't wear it" {
 test "a grazing sheep never crosses the yarn or wears it" {
   flock = List.filled_by(6, i => sheep_at(486.0, 200.0 + 40.0 * F64(i), breed: :ram))
   var pasture = Pasture(open_field, start, fence_from(:rump, 500.0, 100.0), flock)
-  pasture.walk(Vec.zero(), 30.0)
+  stand(edit pasture, 1800)
   expect pasture.flock.all(sheep => sheep.pose.place.x < 500.0)
   expect pasture.wool.ground.all(stitch => stitch.wear == 0.0)
 }
@@ -263,47 +253,35 @@ test "a sheep that follows him out of the pen stops counting" {
   wolf = Pose { place: vec(820.0, 300.0), facing: west }
   var pasture = Pasture(open_field, wolf, Wool(), [sheep_at(640.0, 300.0), sheep_at(80.0, 80.0)])
   expect pasture.head_count() == 0
-  pasture.walk(Vec.zero(), 3.0)
+  stand(edit pasture, 180)
   expect pasture.head_count() == 1
-  pasture.walk(vec(-1.0, 0.1) * 0.6, 5.0)
+  run(edit pasture, vec(-1.0, 0.1) * 0.6, 300)
   expect pasture.head_count() == 0 and pasture.outcome().penned == 0
 }
 
 test "the gate shuts a second and a half after the last sheep is in, and then nothing moves" {
   var pasture = Pasture(open_field, start, Wool(), [sheep_at(800.0, 300.0)])
-  for _ in 0..89 { pasture.tick(Steering {}) }
+  stand(edit pasture, 89)
   expect not pasture.is_over()
-  pasture.walk(east, 5.0)
+  run(edit pasture, east, 300)
   expect pasture.is_gate_shut() and pasture.ticks == 90
   expect pasture.outcome() == Outcome { penned: 1, flock_size: 1, suit: Suit {}, seconds: 1 }
 }
 
 test "the gate swings open again if a sheep slips out before it has shut" {
-  wolf = Pose { place: vec(560.0, 300.0), facing: east }
+  wolf = facing_east(560.0, 300.0)
   var pasture = Pasture(open_field, wolf, Wool(), [sheep_at(730.0, 300.0)])
-  pasture.walk(Vec.zero(), 0.2)
+  stand(edit pasture, 12)
   expect pasture.ticks_all_in == 12
-  pasture.walk(Vec.zero(), 2.0)
+  stand(edit pasture, 120)
   expect pasture.ticks_all_in == 0 and not pasture.is_over()
 }
 
 test "the sun sets after three minutes" {
   var pasture = pasture_in(open_field)
-  pasture.walk(Vec.zero(), 200.0)
+  stand(edit pasture, 12000)
   expect pasture.is_over() and not pasture.is_gate_shut()
   expect pasture.outcome() == Outcome { penned: 0, flock_size: 1, suit: Suit {}, seconds: 180 }
-}
-
-// Wool that has been pulled down and darned to `suit`, with its yarn well away from the field.
-fn wool_worn_to(suit: Suit) -> Wool {
-  var wool = Wool()
-  for side in Side.all {
-    pulled = F64(50 - suit.kept(side)) * 8.0 + 1.0
-    wool.unravel_along(side, [vec(-100.0, 0.0), vec(-100.0, pulled)])
-    for i in 0..suit.darned(side) { wool.darn(side, vec(-100.0, F64(i) * 8.0)) }
-  }
-
-  wool
 }
 
 // The side that's seen from a bearing, in degrees clockwise from his nose. This is worked out apart
@@ -332,7 +310,7 @@ test "a lone sheep sets off toward wool and away from wolf, whatever the suit an
   var pasture =
     Pasture(open_field, wolf, wool_worn_to(suit), [sheep_at(place.x, place.y, breed: breed)])
   expect pasture.wool.suit == suit
-  pasture.walk(Vec.zero(), 0.2)
+  stand(edit pasture, 12)
   nearer_by = F64(gap) - distance(pasture.flock[0].pose.place, wolf.place)
   expect if suit.stitches(seen) >= 26 { nearer_by > 1.0 } else { nearer_by < -1.0 }
 }
@@ -340,7 +318,7 @@ test "a lone sheep sets off toward wool and away from wolf, whatever the suit an
 // How much nearer to a wolf who stands still the first of the flock gets, in a fifth of a second.
 fn approach(wolf: Pose, suit: Suit, flock: [Sheep]) -> F64 {
   var pasture = Pasture(open_field, wolf, wool_worn_to(suit), flock.list())
-  pasture.walk(Vec.zero(), 0.2)
+  stand(edit pasture, 12)
   distance(flock[0].pose.place, wolf.place) - distance(pasture.flock[0].pose.place, wolf.place)
 }
 
@@ -373,7 +351,7 @@ test "the pull of the flock never draws a frightened sheep back toward him" {
 test "sheep that are pressed together move apart, and one by the boundary steps away from it" {
   flock = [sheep_at(500.0, 100.0), sheep_at(510.0, 100.0), sheep_at(500.0, 570.0)]
   var pasture = Pasture(open_field, start, Wool(), flock.list())
-  pasture.walk(Vec.zero(), 2.0)
+  stand(edit pasture, 120)
   expect distance(pasture.flock[0].pose.place, pasture.flock[1].pose.place) > 26.0
   expect pasture.flock[2].pose.place.y < 545.0
 }
@@ -384,15 +362,15 @@ test "sheep that can't see him graze just the same, wherever he goes and whateve
   flock = [sheep_at(500.0, 100.0), sheep_at(520.0, 110.0, breed: :lamb), sheep_at(730.0, 300.0)]
   var ignored = Pasture(open_field, start, Wool(), flock.list())
   var prowled = Pasture(open_field, start, wool_worn_to(suit), flock.list())
-  ignored.walk(Vec.zero(), 4.0)
-  prowled.walk(vec(0.2, 0.1), 4.0)
+  stand(edit ignored, 240)
+  run(edit prowled, vec(0.2, 0.1), 240)
   expect prowled.flock == ignored.flock and prowled.flock != flock.list()
 }
 
 test "a frightened sheep would sooner be against the boundary than near him" {
   wolf = Pose { place: vec(140.0, 300.0), facing: west }
   var pasture = Pasture(open_field, wolf, wool_worn_to(Suit { face: 0 }), [sheep_at(90.0, 300.0)])
-  pasture.walk(Vec.zero(), 2.0)
+  stand(edit pasture, 120)
   expect pasture.flock[0].pose.place.x == 29.0
 }
 
@@ -408,7 +386,7 @@ test "a frightened ewe in a corner doesn't walk out of it toward him" {
   ewe = sheep_at(29.0, 29.0)
   wolf = Pose { place: vec(161.0, 161.0), facing: from_angle((225.0).to_radians()) }
   var pasture = Pasture(open_field, wolf, wool_worn_to(Suit { face: 0 }), [ewe])
-  pasture.walk(Vec.zero(), 3.0)
+  stand(edit pasture, 180)
   expect pasture.mood_of(pasture.flock[0]) == :fleeing
   expect pasture.flock[0].pose.place == ewe.pose.place
 }
@@ -472,7 +450,7 @@ test "a hedge takes its toll however slowly he crosses it, and whichever way he 
 test "a lamb that he runs into isn't shoved through a fence that's still standing" {
   lamb = sheep_at(280.0, 300.0, breed: :lamb)
   var pasture = Pasture(open_field, start, fence_from(:face, 300.0, 100.0), [lamb])
-  pasture.walk(east, 1.5)
+  run(edit pasture, east, 90)
   expect not pasture.wool.ground.any(stitch => stitch.is_snapped())
   expect pasture.flock[0].pose.place.x < 300.0
 }
@@ -482,7 +460,7 @@ fn southward_swerve(flock: [Sheep]) -> F64 {
   from = flock[0].pose.place
   wolf = Pose { place: from - east * 100.0, facing: east }
   var pasture = Pasture(open_field, wolf, wool_worn_to(Suit { face: 0 }), flock.list())
-  pasture.walk(Vec.zero(), 0.5)
+  stand(edit pasture, 30)
   pasture.flock[0].pose.place.y - from.y
 }
 
@@ -508,11 +486,11 @@ test "once he has all but stopped, a bite costs nothing, however taut the thread
     var wool = Wool()
     wool.snag(:rump, start.place - east * F64(hundredths) / 100.0)
     var pasture = Pasture(open_field, start, wool, [sheep_at(850.0, 520.0)])
-    pasture.walk(east, 0.2)
-    pasture.walk(Vec.zero(), 0.3)
+    run(edit pasture, east, 12)
+    stand(edit pasture, 18)
     suit = pasture.wool.suit
     pasture.start_biting()
-    pasture.walk(Vec.zero(), 1.0)
+    stand(edit pasture, 60)
     expect pasture.wool.thread is none and pasture.wool.suit == suit
   }
 }

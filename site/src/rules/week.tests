@@ -1,5 +1,6 @@
 import ./field { boundary, clear_of, height, width }
 import ./geometry { distance, from_angle, vec }
+import ./helpers { stand, wool_worn_to }
 import ./pen { Pen, gate_width }
 import ./sheep { Breed }
 import ./suit { Side, Suit }
@@ -177,8 +178,8 @@ test "no sheep can be driven or shoved through the rails, from any side, though 
   set_time_limit(120s)
   (day, breed) = (each(Day.all), each(Breed.all))
   field = day.job().field
-  var bare_faced = Wool(), through_the_gate = 0
-  bare_faced.unravel_along(:face, [vec(-100.0, 0.0), vec(-100.0, 209.0)])
+  bare_faced = wool_worn_to(Suit { face: 24 })
+  var through_the_gate = 0
   for target in round_the_rails(field.pen) {
     for eighth in 0..8 {
       way = from_angle(F64(eighth * 45).to_radians())
@@ -293,7 +294,7 @@ test "however he unpicks and darns, just the right stitch is picked up, and the 
     if stint.needlework == :unpick { pasture.unpick() }
     if stint.needlework == :darn {
       pasture.start_biting()
-      for _ in 0..pasture.biting_ticks_left { pasture.tick(Steering {}) }
+      while pasture.is_biting() and not pasture.is_over() { stand(edit pasture, 1) }
       pasture.toggle_darning()
       turned_on_at = pasture.ticks
     }

@@ -1,4 +1,5 @@
 import ./geometry { vec }
+import ./helpers { east, pull_out }
 import ./suit { Darns }
 
 fn snagged(side: Side) -> Wool {
@@ -66,7 +67,7 @@ test "yarn snaps only near the strain, and stays on the ground" {
 // A side's first `count` stitches, laid east from 0, so that their middles are at 4, 12, 20 and on.
 fn laid_east(side: Side, count: Int) -> Wool {
   var wool = Wool()
-  wool.unravel_along(side, [vec(0.0, 0.0), vec(F64(count) * 8.0 + 1.0, 0.0)])
+  pull_out(edit wool, side, count, vec(0.0, 0.0), east)
   wool
 }
 
@@ -76,7 +77,7 @@ fn middles(wool: Wool) -> List<F64> {
 
 test "he darns with the nearest stitch, or the later of two that tie, whichever side it came from" {
   var wool = laid_east(:left, 5)
-  wool.unravel_along(:rump, [vec(500.0, 0.0), vec(517.0, 0.0)])
+  pull_out(edit wool, :rump, 2, vec(500.0, 0.0), east)
   wool.darn(:rump, vec(11.0, 3.0))
   expect middles(wool) == [4.0, 20.0, 28.0, 36.0, 504.0, 512.0]
   wool.darn(:rump, vec(24.0, 3.0))
