@@ -49,87 +49,20 @@ pub fn Pasture.new(field: Field, start: Pose, take wool: Wool, take flock: List<
   Pasture { field, wolf: Wolf { pose: start }, wool, flock, barriers: field.barriers() }
 }
 
+// Each named claim is written out at the end of the part that has its rule.
 pub fn Pasture.tick(edit self, steering: Steering) {
-  // Whatever else he is, he's an honest shepherd, and no sheep goes missing.
-  claim @flock.size == old @flock.size
-  claim if old @is_over() { identical(self, old self) }
-
-  // On every tick, every sheep that can see him reacts, and any other that's called answers. Those
-  // before it in the flock have moved.
-  claim old @is_over() or every i, sheep in old @flock {
-    @scene().has_steered(i, sheep, @flock[i], @flock[..i] + (old @flock)[i..])
-  }
-
-  // The suit only comes apart by a thorn or a thread, and only a darn puts a stitch back on it.
-  spec is_clear = old @wool.thread is none
-    and (old @field).thorn_touching(old @wolf.pose.place, wolf_radius) is none
-  spec picked_up = old @stitch_due()
-  claim if picked_up is some(taken) {
-    any mended: Wool {
-      mended.is_darned_from(old @wool, taken, @chosen)
-        and @wool.has_only_unraveled_since(mended)
-        and (not is_clear or @wool.suit == mended.suit)
-    }
-  } else {
-    @wool.has_only_unraveled_since(old @wool) and (not is_clear or @wool.suit == old @wool.suit)
-  }
-
-  claim if is_clear { @wool.thread is none }
-
-  // However he darns, the farmer is never shown a stitch as kept that has been off the suit.
-  claim every side: Side { @wool.suit.kept(side) <= (old @wool.suit).kept(side) }
-
-  // Darning never turns itself on, and clear of thorns it counts its ticks until the side is full.
-  claim @chosen == old @chosen
-  claim @ticks_darning is none
-    or old @is_over()
-    or (old @ticks_darning is some(ticks) and @ticks_darning == ticks + 1)
-  claim if old @is_darning() and is_clear { @is_darning() == (@wool.suit.stitches(@chosen) < 50) }
-
-  // No sheep comes to hear a bleat later, and no call is drawn out.
-  claim identical(@last_bleat, old @last_bleat)
-
-  // A bite counts down, and its last tick leaves no thread running.
-  claim if not old @is_over() and old @is_biting() {
-    @biting_ticks_left == old @biting_ticks_left - 1 and (@is_biting() or @wool.thread is none)
-  }
-
-  // A wolf who has halted to bite loses nothing by it. Among thorns he then stays where he is, and
-  // free, until he's steered a way that he can go.
-  spec is_among_thorns = (old @field).thorn_touching(old @wolf.pose.place, wolf_radius) is not none
-  claim if old @is_resting and old @is_biting() {
-    @is_resting
-      and identical(@wolf.pose.place, old @wolf.pose.place)
-      and @wool.suit == old @wool.suit
-  }
-
-  claim if not old @is_over() and old @biting_ticks_left == 1 { @is_resting }
-  claim if old @is_resting
-      and is_among_thorns
-      and not (old self).gets_anywhere(limited(steering.heading, 1.0)) {
-    @is_resting
-      and identical(@wolf.pose.place, old @wolf.pose.place)
-      and (old @wool.thread is not none or @wool.thread is none)
-      and every side: Side { @wool.suit.kept(side) == (old @wool.suit).kept(side) }
-  }
-
-  // However gently he's steered, he gets nowhere among thorns without being caught.
-  spec is_walking = not old @is_over() and not old @is_biting() and steering.heading != Vec.zero()
-  claim if is_walking
-      and is_among_thorns
-      and distance(old @wolf.pose.place, @wolf.pose.place) > 0.0 {
-    @wool.thread is not none or @wool.suit.total() == 0
-  }
-
-  // The pen stays where it is, and the gate counts the ticks for which everyone has been in it.
-  claim identical(@field, old @field)
-  claim old @is_over() or @ticks == old @ticks + 1
-  claim old @is_over()
-    or if every sheep in @flock { @field.pen.holds(sheep.pose.place) } {
-      @ticks_all_in == old @ticks_all_in + 1
-    } else {
-      @ticks_all_in == 0
-    }
+  claim if old @is_over() { identical(self, old self) } else { @ticks == old @ticks + 1 }
+  claim walk_is_free_when_clear(old self, self)
+  claim walk_among_thorns_is_caught(old self, self, steering)
+  claim bite_counts_down(old self, self)
+  claim bite_at_a_halt_is_free(old self, self)
+  claim bite_leaves_him_free_among_thorns(old self, self, steering)
+  claim darn_alone_puts_a_stitch_back(old self, self)
+  claim darn_is_never_kept(old self, self)
+  claim darning_lasts_until_the_side_is_full(old self, self)
+  claim bleat_stays_as_it_was_made(old self, self)
+  claim flock_is_all_there_and_reacts(old self, self)
+  claim gate_counts_while_all_are_in(old self, self)
 
   if @is_over() { return }
 

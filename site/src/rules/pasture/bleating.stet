@@ -41,3 +41,8 @@ pub proof fn a_bleat_moves_only_the_called(called: Pasture, quiet: Pasture, numb
     identical(called.wish_of(sheep, number), quiet.wish_of(sheep, number))
   }
 }
+
+// No sheep comes to hear a bleat later, and no call is drawn out.
+spec fn bleat_stays_as_it_was_made(before: Pasture, after: Pasture) -> Bool {
+  identical(after.last_bleat, before.last_bleat)
+}

@@ -156,3 +156,13 @@ pub proof fn out_of_sight_is_out_of_mind(one: Pasture, other: Pasture, sheep: Sh
 
   claim identical(one.wish_of(sheep, number), other.wish_of(sheep, number))
 }
+
+// Whatever else he is, he's an honest shepherd, and no sheep goes missing. On every tick, every
+// sheep that can see him reacts, and any other that's called answers. Those before it in the flock
+// have moved.
+spec fn flock_is_all_there_and_reacts(before: Pasture, after: Pasture) -> Bool {
+  after.flock.size == before.flock.size
+    and (before.is_over() or every i, sheep in before.flock {
+      after.scene().has_steered(i, sheep, after.flock[i], after.flock[..i] + before.flock[i..])
+    })
+}

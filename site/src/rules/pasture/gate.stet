@@ -37,3 +37,10 @@ pub fn Pasture.outcome(self) -> Outcome {
 
   Outcome { penned: @head_count(), flock_size: @flock.size, suit: @wool.suit, seconds: @seconds() }
 }
+
+// The pen stays where it is, and the gate counts the ticks for which everyone has been in it.
+spec fn gate_counts_while_all_are_in(before: Pasture, after: Pasture) -> Bool {
+  is_everyone_in = every sheep in after.flock { after.field.pen.holds(sheep.pose.place) }
+  count = if is_everyone_in { before.ticks_all_in + 1 } else { 0 }
+  identical(after.field, before.field) and (before.is_over() or after.ticks_all_in == count)
+}

@@ -70,3 +70,32 @@ spec fn Pasture.stitch_due(self) -> Int? {
     none
   }
 }
+
+// The suit only comes apart by a thorn or a thread, and only a darn puts a stitch back on it.
+spec fn darn_alone_puts_a_stitch_back(before: Pasture, after: Pasture) -> Bool {
+  if before.stitch_due() is some(taken) {
+    any mended: Wool {
+      mended.is_darned_from(before.wool, taken, after.chosen)
+        and after.wool.has_only_unraveled_since(mended)
+        and (not before.is_clear() or after.wool.suit == mended.suit)
+    }
+  } else {
+    after.wool.has_only_unraveled_since(before.wool)
+      and (not before.is_clear() or after.wool.suit == before.wool.suit)
+  }
+}
+
+// However he darns, the farmer is never shown a stitch as kept that has been off the suit.
+spec fn darn_is_never_kept(before: Pasture, after: Pasture) -> Bool {
+  every side: Side { after.wool.suit.kept(side) <= before.wool.suit.kept(side) }
+}
+
+// Darning never turns itself on, and clear of thorns it counts its ticks until the side is full.
+spec fn darning_lasts_until_the_side_is_full(before: Pasture, after: Pasture) -> Bool {
+  has_counted = before.ticks_darning is some(ticks) and after.ticks_darning == ticks + 1
+  after.chosen == before.chosen
+    and (after.ticks_darning is none or before.is_over() or has_counted)
+    and if before.is_darning() and before.is_clear() {
+      after.is_darning() == (after.wool.suit.stitches(after.chosen) < 50)
+    }
+}

@@ -50,3 +50,24 @@ fn Pasture.tangle_on(edit self, thorn: Vec) {
   @snag(wolf.side_toward(thorn), wolf.place + direction(wolf.place, thorn) * wolf_radius)
   @wool.pull_to(wolf.place + from_angle(@wolf.distance_walked / 4.0) * 14.0)
 }
+
+spec fn Pasture.is_among_thorns(self) -> Bool {
+  @field.thorn_touching(@wolf.pose.place, wolf_radius) is not none
+}
+
+// Neither a thread nor a thorn is pulling at the suit.
+spec fn Pasture.is_clear(self) -> Bool { @wool.thread is none and not @is_among_thorns() }
+
+// No tick starts a thread without a thorn.
+spec fn walk_is_free_when_clear(before: Pasture, after: Pasture) -> Bool {
+  if before.is_clear() { after.wool.thread is none }
+}
+
+// However gently he's steered, he gets nowhere among thorns without being caught.
+spec fn walk_among_thorns_is_caught(before: Pasture, after: Pasture, steering: Steering) -> Bool {
+  is_walking = not before.is_over() and not before.is_biting() and steering.heading != Vec.zero()
+  step = distance(before.wolf.pose.place, after.wolf.pose.place)
+  if is_walking and before.is_among_thorns() and step > 0.0 {
+    after.wool.thread is not none or after.wool.suit.total() == 0
+  }
+}
