@@ -21,12 +21,11 @@ pub type Pasture {
   pub readonly wool: Wool,
   pub readonly flock: List<Sheep>,
   pub readonly ticks: Int = 0,
-  pub readonly biting_ticks_left: Int = 0,
   pub readonly ticks_all_in: Int = 0,
   pub readonly chosen: Side = :rump,  // The side that he unpicks or darns.
   pub readonly last_bleat: Bleat? = none,
   ticks_darning: Int? = none,  // Since darning was turned on, or none while it's off.
-  is_resting: Bool = false,    // He has stopped to bite, and has been steered nowhere since.
+  bite: Bite = :idle,
   barriers: List<Capsule>,
 }
   // The gate never starts to shut, or stays shut, with a sheep outside it.
@@ -36,7 +35,7 @@ pub type Pasture {
 
   // He never darns while a thread runs, while he bites, or onto a side that's full.
   claim if @ticks_darning is not none {
-    @wool.thread is none and @biting_ticks_left <= 0 and @wool.suit.stitches(@chosen) < 50
+    @wool.thread is none and @bite is not :chewing(_, _) and @wool.suit.stitches(@chosen) < 50
   }
 
   // His last bleat was made during this try, and never lies in the future.
@@ -71,13 +70,10 @@ pub fn Pasture.tick(edit self, steering: Steering) {
   @ticks += 1
   @darn()
   spec darned = @wool
-  @move_wolf(if @is_biting() { Steering {} } else { steering })
-  if @is_biting() {
-    @biting_ticks_left -= 1
-    if not @is_biting() {
-      @wool.bite_thread()
-      @is_resting = true
-    }
+  match @bite {
+    :idle => @walk(steering)
+    :chewing(ticks_left, had_halted) => @chew(ticks_left, had_halted)
+    :resting => @rest(steering)
   }
 
   spec scene = @scene()

@@ -9,7 +9,7 @@ pub fn Pasture.can_bleat(self) -> Bool {
 
 pub fn Pasture.bleat(edit self) {
   spec is_out_of_breath = old @last_bleat is some(last) and old @ticks < last.made_at + 600
-  claim if @biting_ticks_left > 0 or is_out_of_breath {
+  claim if @bite is :chewing(_, _) or is_out_of_breath {
     identical(self, old self)
   } else {
     identical(@last_bleat, some(Bleat(@wolf.pose.place, @ticks, @flock, @field.pen)))

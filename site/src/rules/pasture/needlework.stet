@@ -19,7 +19,7 @@ pub fn Pasture.can_unpick(self) -> Bool { @has_paws_free() and @wool.suit.stitch
 
 pub fn Pasture.unpick(edit self) {
   claim if old @wool.thread is none
-      and old @biting_ticks_left <= 0
+      and old @bite is not :chewing(_, _)
       and old @wool.suit.stitches(@chosen) > 0 {
     identical(@wool.thread, some(Thread { side: @chosen, end: @wolf.pose.place }))
   } else {
@@ -46,7 +46,7 @@ pub fn Pasture.toggle_darning(edit self) {
   claim identical(self, Pasture { ..old self, ticks_darning: @ticks_darning })
   claim if old @ticks_darning is none
       and @wool.thread is none
-      and @biting_ticks_left <= 0
+      and @bite is not :chewing(_, _)
       and @wool.suit.stitches(@chosen) < 50 {
     @ticks_darning == 0
   } else {

@@ -4,36 +4,31 @@ part of pasture
 // The share of his speed that he keeps while he pushes through brambles.
 const bramble_drag = 0.62
 
-fn Pasture.move_wolf(edit self, steering: Steering) {
+// With nobody steering he drifts to a halt, and never quite gets there. Thorns let a step of that
+// drift go by if it's no longer than this, so that he can bite himself free among them.
+const longest_unsnagged_drift = 0.2
+
+fn Pasture.thorn_touching_him(self) -> Vec? { @field.thorn_touching(@wolf.pose.place, wolf_radius) }
+
+fn Pasture.walk(edit self, steering: Steering) {
   @wolf.steer(steering)
-  before = @wolf.pose.place
-  thorn = @field.thorn_touching(before, wolf_radius)
-
-  // Steered against a barrier, he never quite stops sliding along it. That would pull on the thread
-  // as he bites, and afterward a thorn would take it for a step, so he keeps quite still.
-  if @is_resting and not @is_biting() {
-    @is_resting = not @gets_anywhere(limited(steering.heading, 1.0))
-  }
-
-  if @is_resting and (@is_biting() or thorn is not none) {
-    @wolf.velocity = Vec.zero()
-    return
-  }
-
+  (before, thorn) = (@wolf.pose.place, @thorn_touching_him())
   thorn_drag = if thorn is none { 1.0 } else { bramble_drag }
   drag = if @is_darning() { thorn_drag * darning_drag } else { thorn_drag }
   @wolf.pose.place = clear_of(@barriers, before + @wolf.velocity * drag * tick_seconds, wolf_radius)
   step = distance(before, @wolf.pose.place)
   @wolf.distance_walked += step
-
-  // Thorns only catch a wolf who's on the move, so he can bite himself free among them. Any step
-  // that he's steered to counts, but not the last of his drift to a halt, which never quite ends.
-  is_on_the_move = if steering.heading == Vec.zero() { step > 0.2 } else { step > 0.0 }
   if thorn is some(place) {
-    if is_on_the_move { @tangle_on(place) }
+    if is_caught_by_thorns(step, steering) { @tangle_on(place) }
   } else {
     @wool.pull_to(@wolf.pose.place)
   }
+}
+
+// A step that he's steered to counts however short it is, or he could creep through a hedge.
+fn is_caught_by_thorns(step: F64, steering: Steering) -> Bool {
+  is_drifting = steering.heading == Vec.zero()
+  if is_drifting { step > longest_unsnagged_drift } else { step > 0.0 }
 }
 
 // Among thorns the yarn comes away in loops, so each step there costs about three times as much.
