@@ -1,6 +1,8 @@
 // What the rules' tests share. Time is always in ticks, of which there are 60 in a second.
-import ./geometry { Vec, vec }
+import ./field { Field }
+import ./geometry { Vec, circle, vec }
 import ./pasture { Pasture }
+import ./pen { Pen }
 import ./sheep { Breed, Sheep }
 import ./sight { Pose }
 import ./suit { Side, Suit }
@@ -44,3 +46,33 @@ pub fn wool_worn_to(suit: Suit, from: Vec = off_the_field) -> Wool {
   expect wool.suit == suit
   wool
 }
+
+pub const open_field = Field {
+  pen: Pen { west: 700.0, north: 200.0, east: 900.0, south: 400.0, gate: :west },
+}
+
+// The wolf starts in the west, facing the gate.
+pub const start = facing_east(100.0, 300.0)
+
+// One sheep grazes far off, so that the day goes on.
+pub fn pasture_in(field: Field) -> Pasture {
+  Pasture(field, start, Wool(), [sheep_at(850.0, 520.0)])
+}
+
+// A bramble that just brushes the left of a wolf who trots east.
+pub fn brushing_past() -> Pasture {
+  var pasture = pasture_in(Field { ..open_field, brambles: [circle(160.0, 255.0, 30.0)] })
+  run(edit pasture, east, 90)
+  pasture
+}
+
+// Wool with one side pulled out, into a fence that runs south from `x` and `y` for 400 units.
+pub fn fence_from(side: Side, x: F64, y: F64) -> Wool {
+  var wool = Wool()
+  wool.snag(side, vec(x, y))
+  wool.pull_to(vec(x, y + 400.0))
+  wool.bite_thread()
+  wool
+}
+
+pub type Degrees = Int where 0 <= it < 360

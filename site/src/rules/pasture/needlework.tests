@@ -1,14 +1,10 @@
 // Unpicking and darning, played on the week's own fields.
-import ./geometry { distance, vec }
-import ./helpers {
+import ../geometry { vec }
+import ../helpers {
   east, facing_east, no_suit, off_the_field, pull_out, run, sheep_at, south, stand, wool_worn_to,
 }
-import ./pasture { Pasture }
-import ./sheep { Sheep }
-import ./sight { Pose }
-import ./suit { Darns, Suit }
-import ./week { Day }
-import ./wool { Wool }
+import ../suit { Darns }
+import ../week { Day }
 
 // He slows down as he gets near, and comes to rest there.
 fn Pasture.go_to(edit self, x: F64, y: F64) {

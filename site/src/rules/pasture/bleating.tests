@@ -1,12 +1,8 @@
 // Bleating, played on the week's own fields.
-import ./field { Field }
-import ./geometry { capsule, circle, from_angle, vec }
-import ./helpers { east, facing_east, no_suit, north, run, sheep_at, stand, wool_worn_to }
-import ./pasture { Pasture }
-import ./sheep { Breed }
-import ./week { Day }
-import ./wolf { Steering }
-import ./wool { Wool }
+import ../geometry { capsule, circle, vec }
+import ../helpers { east, facing_east, no_suit, north, run, sheep_at, stand, wool_worn_to }
+import ../sheep { Breed }
+import ../week { Day }
 
 fn Pasture.gap_to(self, number: Int) -> F64 {
   distance(@wolf.pose.place, @flock[number].pose.place)
