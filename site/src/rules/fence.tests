@@ -1,11 +1,13 @@
 // Loose yarn as a fence: whom it holds, and for how long.
-import ./geometry { distance, from_angle, vec }
+import ./geometry { Vec, distance, from_angle, vec }
 import ./helpers { Degrees, east, fence_from, open_field, run, sheep_at, stand, start }
+import ./lunges { Lunge, play }
 import ./pasture { Pasture }
 import ./sheep { Breed, Sheep }
 import ./sight { Pose }
+import ./week { Day }
 import ./wolf { Steering }
-import ./wool { Wool }
+import ./wool { Stitch, Wool }
 
 // How long a sheep that's driven straight at a yarn fence takes to get through it.
 fn seconds_to_break_through(breed: Breed) -> F64 {
@@ -97,5 +99,54 @@ test "a shove leaves a sheep's whole body on its own side of a sound fence" (bre
   while pasture.ticks < 90 and not pasture.wool.ground.any(stitch => stitch.is_snapped()) {
     expect pasture.flock[0].pose.place.x < 300.5 - breed.radius
     pasture.tick(Steering { heading: east })
+  }
+}
+
+// Whether a step meets a stitch, found by solving for how far along each of them they'd meet.
+fn steps_over(from: Vec, to: Vec, stitch: Stitch) -> Bool {
+  (step, yarn, offset) = (to - from, stitch.to - stitch.from, stitch.from - from)
+  if step.cross(yarn) == 0.0 { return false }
+  along_step = offset.cross(yarn) / step.cross(yarn)
+  along_yarn = offset.cross(step) / step.cross(yarn)
+  0.000001 < along_step < 1.0 and 0.0 < along_yarn < 1.0
+}
+
+pub fn expect_the_yarn_held(before: Pasture, now: Pasture) {
+  for i, sheep in before.flock {
+    (from, to) = (sheep.pose.place, now.flock[i].pose.place)
+    expect now.wool.ground.all(stitch => stitch.wear >= 1.0 or not steps_over(from, to, stitch))
+  }
+}
+
+test "however he runs about, no sheep gets over yarn that hasn't snapped" (
+  day: Day,
+  lunges: [Lunge; 10],
+) {
+  set_time_limit(120s)
+  play(day, lunges, (before, now) => expect_the_yarn_held(before, now))
+}
+
+type Offset = Int where -100 <= it <= 100
+
+// Random play seldom pins a sheep, so this lays a fence or a tangle round three, and charges them.
+test "whatever shape the yarn lies in, no sheep can be shoved over it until it snaps" (
+  breed: Breed,
+  bends: [(Offset, Offset); 5],
+  direction: u8,
+) {
+  (middle, way) = (vec(300.0, 300.0), from_angle(F64(direction)))
+  var wool = Wool()
+  wool.unravel_along(:face, bends.map(((x, y)) => middle + vec(F64(x), F64(y))))
+  wolf = Pose { place: middle - way * 150.0, facing: way }
+  flock = [0.0, 35.0, 70.0].map(back => Sheep {
+    pose: Pose { ..wolf, place: middle - way * back },
+    breed,
+  })
+
+  var pasture = Pasture(Day.wednesday.job().field, wolf, wool, flock)
+  for _ in 0..120 {
+    before = copy pasture
+    pasture.tick(Steering { heading: way })
+    expect_the_yarn_held(before, pasture)
   }
 }

@@ -76,3 +76,9 @@ pub fn fence_from(side: Side, x: F64, y: F64) -> Wool {
 }
 
 pub type Degrees = Int where 0 <= it < 360
+
+pub fn is_open_ground(field: Field, place: Vec, radius: F64) -> Bool {
+  16.0 + radius < place.x < 944.0 - radius
+    and 16.0 + radius < place.y < 584.0 - radius
+    and field.barriers().all(barrier => barrier.gap_to(place) > radius)
+}

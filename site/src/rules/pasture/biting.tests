@@ -1,5 +1,6 @@
-import ../geometry { circle }
+import ../geometry { circle, vec }
 import ../helpers { brushing_past, east, open_field, pasture_in, run, sheep_at, stand, start }
+import ../week { Day }
 
 test "with no thread, there's nothing to bite" {
   var pasture = pasture_in(open_field)
@@ -47,4 +48,111 @@ test "once he has all but stopped, a bite costs nothing, however taut the thread
     stand(edit pasture, 60)
     expect pasture.wool.thread is none and pasture.wool.suit == suit
   }
+}
+
+// The places on every field where he'd be among thorns and up against something.
+fn find_tight_spots() -> List<(Day, Vec)> {
+  var spots = List<(Day, Vec)>()
+  for day in Day.all {
+    field = day.job().field
+    for x in 30..=930 by 20 {
+      for y in 30..=570 by 20 {
+        place = clear_of(field.barriers(), vec(F64(x), F64(y)), wolf_radius)
+        if place != vec(F64(x), F64(y)) and field.thorn_touching(place, wolf_radius) is not none {
+          spots.push((day, place))
+        }
+      }
+    }
+  }
+
+  spots
+}
+
+const tight_spots = find_tight_spots()
+
+// From one of those spots, the player points at a place or holds keys, and then leaves it at that.
+type Errand { spot: u16, degrees: u16, reach: Reach, by_keys: Bool, is_sidling: Bool }
+type Reach = Int where 13 <= it <= 150
+
+fn Errand.start(self) -> (Day, Vec) { tight_spots[Int(@spot) * 37 % tight_spots.size] }
+
+fn Errand.begin(self) -> Pasture {
+  (day, place) = @start()
+  job = day.job()
+  Pasture(job.field, Pose { ..job.start, place }, Wool(), job.flock[..1].list())
+}
+
+fn Errand.pursue(self, edit pasture: Pasture, ticks: Int) {
+  way = from_angle(F64(@degrees).to_radians())
+  target = @start().1 + way * F64(@reach)
+  for _ in 0..ticks {
+    to_go = target - pasture.wolf.pose.place
+    heading = if @by_keys {
+      way.map(F64.round)
+    } else if to_go.length() < 12.0 {
+      Vec.zero()
+    } else {
+      to_go / 40.0
+    }
+
+    pasture.tick(Steering { heading, is_sidling: @is_sidling })
+  }
+}
+
+// He bites after the first second in which he has hardly moved, if there is one.
+fn expect_a_free_bite(errand: Errand) {
+  var pasture = errand.begin()
+  for _ in 0..6 {
+    from = pasture.wolf.pose.place
+    errand.pursue(edit pasture, 60)
+    if distance(from, pasture.wolf.pose.place) > 1.0 { continue }
+
+    suit = pasture.wool.suit
+    pasture.start_biting()
+    errand.pursue(edit pasture, 180)
+    expect pasture.wool.thread is none and pasture.wool.suit == suit
+    return
+  }
+}
+
+test "whatever has brought him to a halt, one bite frees him for good and costs nothing" (
+  errands: [Errand; 10],
+) {
+  set_time_limit(120s)
+  for errand in errands { expect_a_free_bite(errand) }
+}
+
+// Two rails push at him here, and he'd slip round a little if he only eased off.
+test "a bite costs nothing when he's wedged at the corner of Sunday's pen" {
+  errand = Errand { spot: 35, degrees: 345, reach: 150, by_keys: false, is_sidling: false }
+  expect errand.start() == (Day.sunday, vec(590.0, 443.0))
+  expect_a_free_bite(errand)
+}
+
+test "if he bites on his way, he carries on as any wolf would from there, and is caught as he goes" (
+  errand: Errand,
+  bites_after: u8,
+) {
+  set_time_limit(120s)
+  var biter = errand.begin()
+  errand.pursue(edit biter, Int(bites_after) % 60)
+  if not biter.can_bite() { return }
+  biter.start_biting()
+  errand.pursue(edit biter, 40)
+  from = biter.wolf.pose
+  var fresh = Pasture(biter.field, from, Wool(), biter.flock)
+  errand.pursue(edit fresh, 15)
+  if distance(from.place, fresh.wolf.pose.place) < 2.0 { return }  // He wasn't getting anywhere.
+
+  for _ in 0..300 {
+    before = biter.wolf.pose.place
+    errand.pursue(edit biter, 1)
+    is_among_thorns = biter.field.thorn_touching(before, wolf_radius) is not none
+    if is_among_thorns and distance(before, biter.wolf.pose.place) > 0.2 {
+      expect biter.wool.thread is not none or biter.wool.suit.total() == 0
+    }
+  }
+
+  errand.pursue(edit fresh, 285)
+  expect distance(biter.wolf.pose.place, fresh.wolf.pose.place) < 1.0
 }

@@ -1,9 +1,11 @@
 import ../geometry { vec }
 import ../helpers {
-  Degrees, east, facing_east, fence_from, open_field, run, sheep_at, stand, start, west,
-  wool_worn_to,
+  Degrees, east, facing_east, fence_from, is_open_ground, open_field, run, sheep_at, stand, start,
+  west, wool_worn_to,
 }
+import ../lunges { Lunge, play }
 import ../sheep { Breed }
+import ../week { Day }
 
 test "sheep trail after a woolly wolf, and one that's out of sight stays behind" {
   flock = [sheep_at(100.0, 200.0), sheep_at(100.0, 520.0)]
@@ -199,4 +201,42 @@ test "a frightened sheep runs straight on its own, and swerves toward the flock 
   expect southward_swerve([sheep_at(300.0, 300.0), sheep_at(300.0, 400.0)]) > 2.0
   expect southward_swerve([sheep_at(300.0, 300.0), sheep_at(300.0, 200.0)]) < -2.0
   expect southward_swerve([sheep_at(300.0, 35.0)]) > 10.0
+}
+
+// The proofs about what a sheep sees take these for granted.
+test "however he runs about, everyone stays on the field, and he faces one way or another" (
+  day: Day,
+  lunges: [Lunge; 10],
+) {
+  play(day, lunges, (_, now) => {
+    expect now.wolf.pose.facing.length().is_near(1.0, 0.000001)
+    for place in now.flock.map(sheep => sheep.pose.place) + [now.wolf.pose.place] {
+      expect 16.0 < place.x < 944.0 and 16.0 < place.y < 584.0
+    }
+  })
+}
+
+// Whether a sheep is a step or more from the wolf, the yarn, the barriers and the boundary.
+fn has_a_clear_way(pasture: Pasture, sheep: Sheep) -> Bool {
+  (place, reach) = (sheep.pose.place, sheep.breed.radius + 6.0)
+  distance(place, pasture.wolf.pose.place) > wolf_radius + reach + 3.0
+    and is_open_ground(pasture.field, place, reach)
+    and pasture.wool.ground.all(
+      stitch => stitch.wear >= 1.0 or distance(place, stitch.to) > reach + 8.0
+    )
+}
+
+// The proof that a sheep reacts stops at its velocity, and this carries on from there.
+test "however he runs about, a sheep with nothing in its way goes where its velocity takes it" (
+  day: Day,
+  lunges: [Lunge; 10],
+) {
+  play(day, lunges, (before, now) => {
+    if now.wool.ground.size > before.wool.ground.size { return }
+    for i, sheep in before.flock {
+      if not has_a_clear_way(before, sheep) { continue }
+      step = now.flock[i].pose.place - sheep.pose.place
+      expect distance(step, now.flock[i].velocity / 60.0) < 0.000001
+    }
+  })
 }

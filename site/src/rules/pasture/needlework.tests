@@ -1,10 +1,13 @@
 // Unpicking and darning, played on the week's own fields.
+import ../fence { expect_the_yarn_held }
 import ../geometry { vec }
 import ../helpers {
   east, facing_east, no_suit, off_the_field, pull_out, run, sheep_at, south, stand, wool_worn_to,
 }
+import ../lunges { Lunge }
 import ../suit { Darns }
 import ../week { Day }
+import ../wool { Stitch }
 
 // He slows down as he gets near, and comes to rest there.
 fn Pasture.go_to(edit self, x: F64, y: F64) {
@@ -227,4 +230,65 @@ test "a thorn that takes his only stitch as soon as it's darned still turns darn
   run(edit pasture, east, 1)
   expect pasture.wool.thread is none and pasture.wool.suit.total() == 0
   expect not pasture.is_darning()
+}
+
+// The player may unpick or darn a side, and then heads for some yarn or else lunges.
+type Stint { side: Side, needlework: Needlework, seeks: u8?, lunge: Lunge }
+type Needlework = nothing | unpick | darn
+
+fn Stint.steering(self, pasture: Pasture) -> Steering {
+  ground = pasture.wool.ground
+  if @seeks is some(number) and not ground.is_empty() {
+    return Steering { heading: ground[Int(number) % ground.size].to - pasture.wolf.pose.place }
+  }
+
+  @lunge.steering(pasture)
+}
+
+// The ground after one stitch has been darned, worked out slowly from the rule's own words.
+fn ground_after_darning(ground: [Stitch], place: Vec) -> List<Stitch> {
+  var usable = List<(F64, Int)>()
+  for i, stitch in ground {
+    gap = distance(stitch.from.mix(stitch.to, 0.5), place)
+    if gap <= 40.0 and stitch.wear < 1.0 { usable.push((gap, -i)) }
+  }
+
+  (_, latest) = usable.min() else return ground.list()
+  ground[..-latest].list() + ground[1 - latest..]
+}
+
+test "however he unpicks and darns, just the right stitch is picked up, and the rest hold" (
+  day: Day,
+  stints: [Stint; 10],
+) {
+  set_time_limit(120s)
+  var pasture = day.job().begin(), turned_on_at = 0
+  for stint in stints {
+    if stint.lunge.bleats { pasture.bleat() }
+    pasture.choose(stint.side)
+    if stint.needlework == :unpick { pasture.unpick() }
+    if stint.needlework == :darn {
+      pasture.start_biting()
+      while pasture.is_biting() and not pasture.is_over() { stand(edit pasture, 1) }
+      pasture.toggle_darning()
+      turned_on_at = pasture.ticks
+    }
+
+    for _ in 0..Int(stint.lunge.ticks) {
+      if pasture.is_over() { return }
+      before = copy pasture
+      pasture.tick(stint.steering(pasture))
+      is_due = before.is_darning() and (pasture.ticks - turned_on_at) % 6 == 0
+      left = if is_due {
+        ground_after_darning(before.wool.ground, before.wolf.pose.place)
+      } else {
+        before.wool.ground
+      }
+
+      expect pasture.wool.ground.size >= left.size
+      expect pasture.wool.ground[..left.size].map(it => it.to) == left.map(it => it.to)
+      expect pasture.wool.suit.total_kept() <= before.wool.suit.total_kept()
+      expect_the_yarn_held(before, pasture)
+    }
+  }
 }

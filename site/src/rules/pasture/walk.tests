@@ -2,6 +2,7 @@ import ../geometry { capsule, circle, vec }
 import ../helpers {
   Degrees, brushing_past, east, open_field, pasture_in, run, sheep_at, start, west,
 }
+import ../week { Day }
 
 test "he trots the way he's steered, and a whole suit stays whole on open grass" {
   var pasture = pasture_in(open_field)
@@ -93,4 +94,17 @@ test "a hedge takes its toll however slowly he crosses it, and whichever way he 
 
   expect pasture.wolf.pose.place.x >= 190.0 and pasture.can_bite()
   expect 30 <= pasture.wool.ground.size <= 60
+}
+
+// The pointer is held over the boundary wall and just ahead of him, so that he slides along it.
+test "he can't creep through Tuesday's hedge along the wall, and keep his whole suit" {
+  var pasture = Day.tuesday.job().begin()
+  while pasture.wolf.pose.place.x < 520.0 and not pasture.is_over() {
+    place = pasture.wolf.pose.place
+    pointer = if place.x < 370.0 { vec(390.0, 20.0) } else { vec(place.x + 4.5, 5.0) }
+    pasture.tick(Steering { heading: (pointer - place) / 40.0 })
+  }
+
+  expect pasture.wolf.pose.place.x >= 520.0
+  expect pasture.wool.ground.size >= 40
 }
