@@ -50,16 +50,18 @@ test "once he has all but stopped, a bite costs nothing, however taut the thread
   }
 }
 
+data Spot { day: Day, place: Vec }
+
 // The places on every field where he'd be among thorns and up against something.
-fn find_tight_spots() -> List<(Day, Vec)> {
-  var spots = List<(Day, Vec)>()
+fn find_tight_spots() -> List<Spot> {
+  var spots = List<Spot>()
   for day in Day.all {
     field = day.job().field
     for x in 30..=930 by 20 {
       for y in 30..=570 by 20 {
         place = clear_of(field.barriers(), vec(F64(x), F64(y)), wolf_radius)
         if place != vec(F64(x), F64(y)) and field.thorn_touching(place, wolf_radius) is not none {
-          spots.push((day, place))
+          spots.push(Spot { day, place })
         }
       }
     }
@@ -70,21 +72,28 @@ fn find_tight_spots() -> List<(Day, Vec)> {
 
 const tight_spots = find_tight_spots()
 
-// From one of those spots, the player points at a place or holds keys, and then leaves it at that.
-type Errand { spot: u16, degrees: u16, reach: Reach, by_keys: Bool, is_sidling: Bool }
-type Reach = Int where 13 <= it <= 150
+// Generated numbers lean small, and the spots are in the order of their days. So this strides
+// through them, or Monday's and Tuesday's would get most of the turns. A prime stride leaves none
+// of them out.
+const spot_stride = 37
+expect tight_spots.size % spot_stride != 0
 
-fn Errand.start(self) -> (Day, Vec) { tight_spots[Int(@spot) * 37 % tight_spots.size] }
-
-fn Errand.begin(self) -> Pasture {
-  (day, place) = @start()
-  job = day.job()
-  Pasture(job.field, Pose { ..job.start, place }, Wool(), job.flock[..1].list())
+fn tight_spot(generated: u16) -> Spot {
+  tight_spots[Int(generated) * spot_stride % tight_spots.size]
 }
 
-fn Errand.pursue(self, edit pasture: Pasture, ticks: Int) {
+fn Spot.begin(self) -> Pasture {
+  job = @day.job()
+  Pasture(job.field, Pose { ..job.start, place: @place }, Wool(), job.flock[..1].list())
+}
+
+// From a spot, the player points at a place or holds keys, and then leaves it at that.
+type Errand { degrees: u16, reach: Reach, by_keys: Bool, is_sidling: Bool }
+type Reach = Int where 13 <= it <= 150
+
+fn Errand.pursue(self, spot: Spot, edit pasture: Pasture, ticks: Int) {
   way = from_angle(F64(@degrees).to_radians())
-  target = @start().1 + way * F64(@reach)
+  target = spot.place + way * F64(@reach)
   for _ in 0..ticks {
     to_go = target - pasture.wolf.pose.place
     heading = if @by_keys {
@@ -100,59 +109,61 @@ fn Errand.pursue(self, edit pasture: Pasture, ticks: Int) {
 }
 
 // He bites after the first second in which he has hardly moved, if there is one.
-fn expect_a_free_bite(errand: Errand) {
-  var pasture = errand.begin()
+fn expect_a_free_bite(spot: Spot, errand: Errand) {
+  var pasture = spot.begin()
   for _ in 0..6 {
     from = pasture.wolf.pose.place
-    errand.pursue(edit pasture, 60)
+    errand.pursue(spot, edit pasture, 60)
     if distance(from, pasture.wolf.pose.place) > 1.0 { continue }
 
     suit = pasture.wool.suit
     pasture.start_biting()
-    errand.pursue(edit pasture, 180)
+    errand.pursue(spot, edit pasture, 180)
     expect pasture.wool.thread is none and pasture.wool.suit == suit
     return
   }
 }
 
 test "whatever has brought him to a halt, one bite frees him for good and costs nothing" (
-  errands: [Errand; 10],
+  errands: [(u16, Errand); 10],
 ) {
   set_time_limit(120s)
-  for errand in errands { expect_a_free_bite(errand) }
+  for (number, errand) in errands { expect_a_free_bite(tight_spot(number), errand) }
 }
 
 // Two rails push at him here, and he'd slip round a little if he only eased off.
 test "a bite costs nothing when he's wedged at the corner of Sunday's pen" {
-  errand = Errand { spot: 35, degrees: 345, reach: 150, by_keys: false, is_sidling: false }
-  expect errand.start() == (Day.sunday, vec(590.0, 443.0))
-  expect_a_free_bite(errand)
+  corner = Spot { day: :sunday, place: vec(590.0, 443.0) }
+  expect tight_spots.has(corner)
+  expect_a_free_bite(corner, Errand { degrees: 345, reach: 150, by_keys: false, is_sidling: false })
 }
 
 test "if he bites on his way, he carries on as any wolf would from there, and is caught as he goes" (
+  number: u16,
   errand: Errand,
   bites_after: u8,
 ) {
   set_time_limit(120s)
-  var biter = errand.begin()
-  errand.pursue(edit biter, Int(bites_after) % 60)
+  spot = tight_spot(number)
+  var biter = spot.begin()
+  errand.pursue(spot, edit biter, Int(bites_after) % 60)
   if not biter.can_bite() { return }
   biter.start_biting()
-  errand.pursue(edit biter, 40)
+  errand.pursue(spot, edit biter, 40)
   from = biter.wolf.pose
   var fresh = Pasture(biter.field, from, Wool(), biter.flock)
-  errand.pursue(edit fresh, 15)
+  errand.pursue(spot, edit fresh, 15)
   if distance(from.place, fresh.wolf.pose.place) < 2.0 { return }  // He wasn't getting anywhere.
 
   for _ in 0..300 {
     before = biter.wolf.pose.place
-    errand.pursue(edit biter, 1)
+    errand.pursue(spot, edit biter, 1)
     is_among_thorns = biter.field.thorn_touching(before, wolf_radius) is not none
     if is_among_thorns and distance(before, biter.wolf.pose.place) > 0.2 {
       expect biter.wool.thread is not none or biter.wool.suit.total() == 0
     }
   }
 
-  errand.pursue(edit fresh, 285)
+  errand.pursue(spot, edit fresh, 285)
   expect distance(biter.wolf.pose.place, fresh.wolf.pose.place) < 1.0
 }
