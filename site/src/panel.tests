@@ -125,6 +125,38 @@ test "a second finger can bite while the first is still steering" {
   expect tab.is_disabled("Bite thread")
 }
 
+// If one kept the focus, Space would press it again.
+test "each control that acts as it's pressed also works by Enter, and doesn't keep the focus" {
+  set_time_limit(120s)
+  by_key = each(false, true)
+  tab = start_day(:thursday)
+  hood = css(".gauges button", showing: "Hood")
+  for control in ["Darn", "Bleat", hood, "Unpick", "Bite thread"] {
+    expect tab.is_enabled(control) and tab.attribute(control, "aria-pressed") != "true"
+    if by_key { tab.press_in(control, "enter") } else { tab.click(control) }
+    expect tab.is_disabled(control) or tab.attribute(control, "aria-pressed") == "true"
+    expect not tab.is_focused(control)
+  }
+}
+
+test "a gauge acts as it's pressed and again as it's let go, but Darn only as it's pressed" {
+  tab = start_day(:thursday)
+  tab.hover("Darn")
+  tab.pointer_down()
+  expect is_darning(tab)
+  tab.press("e")
+  tab.pointer_up()
+  expect not is_darning(tab)
+
+  tab.hover(css(".gauges button", showing: "Hood"))
+  tab.pointer_down()
+  expect chosen(tab) == "Hood"
+  tab.press("2")
+  expect chosen(tab) == "Left flank"
+  tab.pointer_up()
+  expect chosen(tab) == "Hood"
+}
+
 test "a right click works a gauge and Bite thread, but not the field, Unpick or Bleat" {
   tab = start_day(:monday)
   for target in [css("#field"), "Unpick", "Bleat"] { tab.right_click(target) }
