@@ -67,12 +67,12 @@ view Gauge(side: Side) {
   live suit = game.pasture.wool.suit
 
   <li class.bare={not @suit.is_woolly(side)} class.running={game.pasture.wool.thread?.side == side}>
-    <button
+    <PressButton
       class="plain"
       aria-pressed={game.pasture.chosen == side}
       disabled={game.phase != :playing}
-      on.pointerdown={game.choose(side)}
-      on.click={game.choose(side)}
+      takes_any_button
+      on.press={game.choose(side)}
     >
       <b>{side.label}</b>
       <span class="count">
@@ -83,7 +83,7 @@ view Gauge(side: Side) {
         <span class="kept" style.width="{percent(@suit.kept(side))}%"></span>
         <span class="darned" style.width="{percent(@suit.darned(side))}%"></span>
       </span>
-    </button>
+    </PressButton>
   </li>
 }
 
@@ -92,39 +92,31 @@ view Buttons() {
   live can_bite = @is_playing and game.pasture.can_bite()
 
   <div class="buttons">
-    // A second finger doesn't make a click, so the first four act as soon as they're pressed.
-    <button
+    <PressButton
       class.primary={@can_bite}
       disabled={not @can_bite}
-      on.pointerdown={game.bite()}
-      on.click={game.bite()}
+      takes_any_button
+      on.press={game.bite()}
     >
       <Icon name={icons.scissors}/>"Bite thread" <kbd aria-hidden="true">"Space"</kbd>
-    </button>
-    <button
+    </PressButton>
+    <PressButton
       disabled={not (@is_playing and game.pasture.can_unpick())}
-      on.pointerdown={if event.button == 0 { game.unpick() }}
-      on.click={game.unpick()}
+      on.press={game.unpick()}
     >
       <Icon name={icons.spline}/>"Unpick" <kbd aria-hidden="true">"Q"</kbd>
-    </button>
-    // A pointer's click would turn it back again, so only a click by a key counts.
-    <button
+    </PressButton>
+    <PressButton
       aria-pressed={game.pasture.is_darning()}
       disabled={not (@is_playing and game.pasture.can_darn())}
-      on.pointerdown={if event.button == 0 { game.toggle_darning() }}
-      on.mousedown={event.prevent_default()}
-      on.click={if event.click_count == 0 { game.toggle_darning() }}
+      is_toggle
+      on.press={game.toggle_darning()}
     >
       <Icon name={icons.spool}/>"Darn" <kbd aria-hidden="true">"E"</kbd>
-    </button>
-    <button
-      disabled={not (@is_playing and game.pasture.can_bleat())}
-      on.pointerdown={if event.button == 0 { game.bleat() }}
-      on.click={game.bleat()}
-    >
+    </PressButton>
+    <PressButton disabled={not (@is_playing and game.pasture.can_bleat())} on.press={game.bleat()}>
       <Icon name={icons.megaphone}/>"Bleat" <kbd aria-hidden="true">"B"</kbd>
-    </button>
+    </PressButton>
     <button
       aria-pressed={controls.is_sidling}
       disabled={not @is_playing}
@@ -139,4 +131,24 @@ view Buttons() {
       <Icon name={icons.clipboard_check}/>"Count heads"
     </button>
   </div>
+}
+
+// A second finger doesn't make a click, so this acts as soon as it's pressed, by a finger or by the
+// mouse's main button. It acts on a click too, since that's all that a key makes.
+view PressButton(
+  children: view(),
+  on.press,
+  takes_any_button: Bool = false,  // The mouse's other buttons press it too.
+  is_toggle: Bool = false,         // Acting twice would undo it, so a pointer's click is ignored.
+  ...button,
+) {
+  <button
+    on.pointerdown={if event.button == 0 or takes_any_button { on.press() }}
+    // A mouse would take the focus from the field, and an ignored click wouldn't hand it back.
+    on.mousedown={if is_toggle { event.prevent_default() }}
+    on.click={if event.click_count == 0 or not is_toggle { on.press() }}
+    ...
+  >
+    children()
+  </button>
 }
