@@ -7,6 +7,7 @@ import ./rules/cues { Tally, cues_between }
 import ./rules/pasture { Pasture }
 import ./rules/suit { Side }
 import ./rules/week { Day }
+import ./rules/wolf { Steering }
 import ./sound
 
 // After a longer gap between frames than this, the game slows down and doesn't jump ahead.
@@ -80,12 +81,16 @@ pub fn count_heads() {
 
 // The day waits for his first step, so that there's time to look the field over. A bite or a
 // bleat takes time, so those start it too.
+fn is_waiting_to_start(steering: Steering) -> Bool {
+  @pasture.ticks == 0
+    and steering.heading.length() == 0.0
+    and not @pasture.is_biting()
+    and @pasture.last_bleat is none
+}
+
 fn tick() {
   steering = controls.steering(@pasture.wolf.pose.place)
-  is_busy = @pasture.is_biting() or @pasture.last_bleat is not none
-  if @pasture.ticks == 0 and steering.heading.length() == 0.0 and not is_busy { return }
-
-  change_aloud(it => it.tick(steering))
+  if not is_waiting_to_start(steering) { change_aloud(it => it.tick(steering)) }
 }
 
 task run_day {

@@ -1,9 +1,9 @@
-// Bleats and plucked notes, which are made up on the spot with Web Audio.
+// The sheep's baas, the wolf's bleat and plucked notes, which are made on the spot with Web Audio.
 import browser
 import storage
 import ./rules/cues { Cue }
 
-const seconds_between_bleats = 0.7
+const seconds_between_sheep_baas = 0.7
 
 // A pentatonic scale, in semitones, on which any run of notes sounds like a tune.
 const scale: List<F64> = [0.0, 2.0, 4.0, 7.0, 9.0]
@@ -13,7 +13,7 @@ pub live is_on = @setting.value
 
 // A browser allows sound only after a click or a key press, so this is made for the first note.
 var audio: AudioContext? = none
-var last_bleat = -seconds_between_bleats
+var last_sheep_baa = -seconds_between_sheep_baas
 
 pub fn toggle() { @setting.set(not @is_on) }
 
@@ -26,9 +26,9 @@ pub fn play(cue: Cue) {
     :snap => pluck(context, 900.0, 180.0, 0.1, 0.14)
     :stitch(left) => pluck(context, note(left / 3 % 10), note(left / 3 % 10), 0.05, 0.14)
     :penned(count) => pluck(context, note(count + 1), note(count + 1), 0.12, 0.6)
-    :welcome => bleat(context, 230.0, 0.5)
-    :alarm => bleat(context, 370.0, 0.3)
-    :bleat => bleat_like_a_wolf(context)
+    :welcome => sheep_baa(context, 230.0, 0.5)
+    :alarm => sheep_baa(context, 370.0, 0.3)
+    :bleat => wolf_bleat(context)
   }
 }
 
@@ -57,15 +57,15 @@ fn pluck(context: AudioContext, pitch: F64, last_pitch: F64, volume: F64, second
   sound_for(context, tone, seconds)
 }
 
-fn bleat(context: AudioContext, pitch: F64, seconds: F64) {
-  if context.current_time - @last_bleat < seconds_between_bleats { return }
-  @last_bleat = context.current_time
+fn sheep_baa(context: AudioContext, pitch: F64, seconds: F64) {
+  if context.current_time - @last_sheep_baa < seconds_between_sheep_baas { return }
+  @last_sheep_baa = context.current_time
   voice = OscillatorNode(context, type: :sawtooth, frequency: pitch + F64(Random.below(70)))
   say_baa(context, voice, 13.0, pitch / 14.0, seconds * 1.5)
 }
 
 // He starts too gruff, wobbles too slowly, and cracks upward into the start of a howl.
-fn bleat_like_a_wolf(context: AudioContext) {
+fn wolf_bleat(context: AudioContext) {
   voice = OscillatorNode(context, type: :sawtooth)
   voice.frequency.set_value_at_time(105.0, context.current_time)
   for (pitch, seconds) in [(130.0, 0.35), (290.0, 0.42), (440.0, 1.0)] {

@@ -6,7 +6,7 @@ import ../rules/sheep { Sheep }
 import ../rules/suit { Side, Suit, stitches_per_side }
 import ../rules/wolf { Wolf }
 import ./brush {
-  Brush, berry, cream, curve, darn_stitch, dot, dots, ink, oval, placed, shadow, shape,
+  Brush, berry, cream, curve, dot, dots, ink, oval, paint_darn, placed, shadow, shape,
 }
 
 pub const fur = "#666b7e"
@@ -99,7 +99,7 @@ fn paint_panel(brush: Brush, suit: Suit, side: Side) {
   dots(brush, cream, places, 1.9)
 
   // From this far up, one lump covers about three stitches.
-  for i in suit.kept(side)..places.size by 3 { darn_stitch(brush, places[i], 7.0, i) }
+  for i in suit.kept(side)..places.size by 3 { paint_darn(brush, places[i], 7.0, i) }
 }
 
 fn paint_tail(brush: Brush, suit: Suit) {

@@ -92,7 +92,7 @@ pub fn knit_stitch(brush: Brush, color: Str, place: Vec, size: F64) {
 }
 
 // A lump of reused yarn, tacked on with a cross of blue thread. No two numbers come out alike.
-pub fn darn_stitch(brush: Brush, place: Vec, size: F64, number: Int) {
+pub fn paint_darn(brush: Brush, place: Vec, size: F64, number: Int) {
   wobble = (F64(number) * 2.4).sin()
   placed(
     brush,

@@ -6,7 +6,7 @@ import ../rules/geometry { Vec, from_angle, vec }
 import ../rules/suit { Side, Suit }
 import ./animals { dark_fur, fur, pale_fur, wool_shade }
 import ./brush {
-  Brush, berry, cream, curve, darn_stitch, darning_blue, dot, dots, ink, knit_stitch, oval, placed,
+  Brush, berry, cream, curve, darning_blue, dot, dots, ink, knit_stitch, oval, paint_darn, placed,
   shape,
 }
 
@@ -64,7 +64,7 @@ fn paint_panel(brush: Brush, suit: Suit, side: Side) {
     knit_stitch(brush, if is_stripe { berry } else { cream }, place, stitch_size)
   }
 
-  for i in suit.kept(side)..places.size { darn_stitch(brush, places[i], stitch_size, i) }
+  for i in suit.kept(side)..places.size { paint_darn(brush, places[i], stitch_size, i) }
   if suit.darned(side) > 0 { paint_thread_end(brush, places[places.size - 1]) }
 }
 
