@@ -1,6 +1,6 @@
 // The line under the field, which says what's worth knowing just now.
 import ./pasture { Pasture }
-import ./suit { Side, stitches_per_side }
+import ./suit { Side, is_enough_wool }
 import ./week { Job }
 import ./wool { Wool }
 
@@ -54,7 +54,7 @@ pub fn advice(pasture: Pasture, job: Job) -> Text {
 // Whether a side shows wolf, and there's enough sound yarn about to make it woolly again.
 fn is_worth_darning(wool: Wool, side: Side) -> Bool {
   sound = wool.ground.count(stitch => not stitch.is_snapped())
-  not wool.suit.is_woolly(side) and wool.suit.stitches(side) + sound > stitches_per_side / 2
+  not wool.suit.is_woolly(side) and is_enough_wool(wool.suit.stitches(side) + sound)
 }
 
 fn name_of(side: Side) -> Text { side.label.lower_ascii() }

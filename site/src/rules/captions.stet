@@ -1,6 +1,6 @@
 // The words that go with the end of a day.
 import ./outcome { Outcome }
-import ./suit { Darns, Suit, original_stitches, stitches_per_side }
+import ./suit { Darns, Suit, is_enough_wool, original_stitches }
 
 pub fn portrait_title(suit: Suit) -> Str {
   claim (result == "Every Inch a Sheep") == (suit.total() == 200 and suit.darns == Darns {})
@@ -32,7 +32,7 @@ pub fn farmers_remark(outcome: Outcome) -> Str {
   missing = outcome.flock_size - outcome.penned
 
   // A darned hood doesn't fool him.
-  if missing == 0 and outcome.suit.kept(:face) > stitches_per_side / 2 {
+  if missing == 0 and is_enough_wool(outcome.suit.kept(:face)) {
     return "All in! You're a credit to your species."
   }
 

@@ -70,10 +70,12 @@ pub fn Suit.total_kept(self) -> Int {
 pub fn Suit.is_full(self, side: Side) -> Bool { @stitches(side) == stitches_per_side }
 
 // A side passes for a sheep while it has more wool than wolf.
+pub fn is_enough_wool(stitches: Int) -> Bool { stitches > stitches_per_side / 2 }
+
 pub fn Suit.is_woolly(self, side: Side) -> Bool {
   claim result == (@stitches(side) > stitches_per_side - @stitches(side))
 
-  @stitches(side) > stitches_per_side / 2
+  is_enough_wool(@stitches(side))
 }
 
 // The side that a pull on `caught` unravels. Once that one is bare the run goes on through the rest
