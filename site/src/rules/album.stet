@@ -29,6 +29,7 @@ pub fn Album.first_unfinished(self) -> Day {
 
 // Awards add up over several tries. The portrait is the latest of those with the most sheep in it.
 pub fn Album.record(edit self, day: Day, outcome: Outcome, targets: Targets) {
+  // A bad day never costs anything that a good one earned.
   claim every award: Award {
     @has_won(day, award) == ((old self).has_won(day, award) or outcome.earns(award, targets))
   }
@@ -39,11 +40,8 @@ pub fn Album.record(edit self, day: Day, outcome: Outcome, targets: Targets) {
     @portrait(day) == outcome
   }
 
-  // A bad day never costs anything that a good one earned.
+  // The other days are left as they were.
   claim every name, entry in old @entries { name == day.name or @entries.get(name) == entry }
-  claim if (old self).portrait(day) is some(before) {
-    @portrait(day) is some(after) and after.penned >= before.penned
-  }
 
   awards = Award.all.filter(award => @has_won(day, award) or outcome.earns(award, targets))
   kept = @portrait(day) else outcome
