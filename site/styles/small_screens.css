@@ -1,9 +1,16 @@
 /* On a small screen the field gets all the room, and the header and the cards lie over it. */
 
 @media (max-width: 66rem), (max-height: 38rem) {
-  /* The veil begins where the header ends, so what's in the header shrinks, and never wraps. */
-  .game { --header-height: 3.5rem }
+  .game {
+    --header-height: 3.5rem;
+    /* The field leaves this much height for a line of advice, the gap and the padding. */
+    --room-for-advice: 2.6rem;
+    --stage-width: min(100vw - var(--panel-width) - 1.5rem, (100dvh - var(--room-for-advice)) * 1.6);
+    gap: 0.4rem 0.6rem;
+    padding: 0.3rem 0;
+  }
 
+  /* The veil begins where the header ends, so what's in the header shrinks, and never wraps. */
   .game > header {
     position: fixed;
     inset: 0 0 auto;
@@ -50,8 +57,6 @@
 
   .words blockquote { font-size: 1rem }
 
-  .game { gap: 0.4rem 0.6rem; padding: 0.3rem 0 }
-
   .advice { font-size: 0.9rem; line-height: 1.15 }
 
   .panel { gap: 0.35rem; padding: 0.6rem; outline: none }
@@ -85,8 +90,6 @@
     white-space: normal;
   }
 
-  .game { --stage-width: min(100vw - var(--panel-width) - 1.5rem, (100dvh - 2.6rem) * 1.6) }
-
   .sampler:not(.brief) { grid-template-columns: 1fr 1.7fr }
 }
 
@@ -104,7 +107,12 @@
 
   .week { order: 1; grid-column: 1 / -1 }
 
-  .stage { width: min(100%, (100dvh - 15.6rem) / 1.6); margin: auto }
+  .stage {
+    /* Upright, the panel goes under the field too, and the advice may take two lines. */
+    --room-for-advice-and-panel: 15.6rem;
+    width: min(100%, (100dvh - var(--room-for-advice-and-panel)) / 1.6);
+    margin: auto;
+  }
 
   .canvases { aspect-ratio: 600 / 960 }
 
