@@ -1,4 +1,4 @@
-import test_tabs { css, wait }
+import test_tabs { css, role, wait }
 import ./helpers {
   color_of, has_a_cross, hold, is_solid_at, open_game, point_at, send_wolf, snag_on_monday,
   start_day, text_of,
@@ -126,4 +126,20 @@ test "each gauge is as full as its own side" {
   expect tab.texts(css(".gauges .bare")) == ["Rump 0, wolf"]
   expect tab.attribute(css(".bare .gauge .kept"), "style") == "width: 0%;"
   expect tab.attribute(css(".gauges li:first-child .gauge .kept"), "style") == "width: 100%;"
+}
+
+test "the steps in README.md win Monday, with all three buttons" {
+  tab = start_day(:monday)
+  tab.set_frame_rate(20)
+  hold(tab, "right", 1500ms)
+  hold(tab, "up", 500ms)
+  hold(tab, "down", 750ms)
+  for _ in 0..4 {
+    hold(tab, "right", 1s)
+    wait(1s)
+  }
+
+  wait(4s)
+  expect text_of(tab, ".sampler h2") == "6 of 6 in the pen" and tab.count(css(".goals li.won")) == 3
+  expect tab.is_visible(role(:img, "Portrait: Every Inch a Sheep"))
 }
